@@ -1,0 +1,85 @@
+// What an ad says about pay, and how that becomes a yearly figure.
+
+// This is far above any salary in any currency, and keeps the estimate's arithmetic in an Int.
+pub const max_pay = 1_000_000_000_000
+
+// A year's pay, in whole units of the ads' currency.
+pub type Pay = Int where 1 <= it <= max_pay
+
+// A figure as it's quoted, for any period.
+pub type Amount = Figure where 0 <= it <= 1_000_000_000_000
+type Figure = Decimal(4)
+
+type Hundredths = Decimal(2)
+pub type Hours = Hundredths where 0 < it <= 168, "must be above 0 and at most 168"
+pub type Weeks = Hundredths where 0 < it <= 53, "must be above 0 and at most 53"
+
+// The paid hours in a week, and the paid weeks in a year.
+pub data Schedule { hours: Hours = 40, weeks: Weeks = 52 }
+
+const days_per_week = 5
+
+pub table Period | adjective: Str {
+  hour           | "hourly"
+  day            | "daily"
+  week           | "weekly"
+  month          | "monthly"
+  year           | "yearly"
+}
+
+// The yearly pay that an ad allows, including both ends. A missing end is no limit.
+pub data Range { low: Pay?, high: Pay? } where is_range(low, high)
+
+fn is_range(low: Pay?, high: Pay?) -> Bool {
+  match (low, high) {
+    (some(floor), some(ceiling)) => floor <= ceiling
+    (none, none) => false
+    else => true
+  }
+}
+
+pub fn read_period(text: Str) -> Period? {
+  word = text.trim().lower_ascii()
+  if word == "annual" { return :year }
+  Period.from_name(word) else Period.all.first_where(period => period.adjective == word)
+}
+
+// Reads a figure such as 42.50, 85000, 85,000 or 85k.
+pub fn read_amount(text: Str) -> Amount? {
+  written = text.trim().lower_ascii()
+  number = written.trim_suffix("k")
+  (whole, fraction) = number.cut('.')
+  if not is_grouped_digits(whole) { return none }
+  if fraction is some(digits) and not is_digits(digits) { return none }
+
+  exponent = if written.ends_with("k") { "e3" } else { "" }
+  Amount.of(try Figure.read("{number.replace(",", "")}{exponent}"))
+}
+
+fn is_digits(text: Str) -> Bool {
+  not text.is_empty() and text.bytes.all(byte => byte.is_digit())
+}
+
+// A comma has to mark thousands, so that 42,50 isn't taken for 4250.
+fn is_grouped_digits(text: Str) -> Bool {
+  groups = text.split(',').list()
+  groups.all(group => is_digits(group))
+    and (groups.size == 1 or groups[0].size <= 3)
+    and groups[1..].all(group => group.size == 3)
+}
+
+// Returns how many times the period is paid in a year, in ten-thousandths.
+fn Schedule.times_paid(self, period: Period) -> Int {
+  match period {
+    :hour => @hours.units * @weeks.units
+    :day => days_per_week * 100 * @weeks.units
+    :week => 100 * @weeks.units
+    :month => 12 * 10_000
+    :year => 10_000
+  }
+}
+
+// Rounds to the nearest whole unit. Returns none if that's zero or above `max_pay`.
+pub fn Schedule.yearly(self, amount: Amount, period: Period) -> Pay? {
+  Pay.of(try amount.units.mul_div(@times_paid(period), 10_000 * 10_000, :half_up))
+}
