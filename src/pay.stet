@@ -8,9 +8,9 @@ pub type Pay = Int where 1 <= it <= max_pay
 
 // A figure as it's quoted, for any period.
 pub type Amount = Figure where 0 <= it <= 1_000_000_000_000
-type Figure = Decimal(4)
+pub type Figure = Decimal(4)
 
-type Hundredths = Decimal(2)
+pub type Hundredths = Decimal(2)
 pub type Hours = Hundredths where 0 < it <= 168, "must be above 0 and at most 168"
 pub type Weeks = Hundredths where 0 < it <= 53, "must be above 0 and at most 53"
 

@@ -1,0 +1,55 @@
+const header = "role,employer,min,max,per,currency\n"
+
+fn read_rows(rows: Str) -> Listing { read(header + rows, Schedule {}) }
+
+test "ranges, floors, ceilings and exact figures become yearly ranges" {
+  listing = read_rows("a,,80k,100k,year,\na,,40,,hour,\na,,,5000,month,\na,,9,9,year,\n")
+  expect listing.ads.map(ad => ad.range) == [
+    Range { low: 80_000, high: 100_000 },
+    Range { low: 83_200, high: none },
+    Range { low: none, high: 60_000 },
+    Range { low: 9, high: 9 },
+  ]
+}
+
+test "a zero is no limit, and an ad with no limits is counted and left out" {
+  listing = read_rows("a,,50k,0,year,\na,,0,0,year,\na,,,,,\n,,,,,\n")
+  expect listing.ads.map(ad => ad.range) == [Range { low: 50_000, high: none }]
+  expect listing.without_pay == 2
+}
+
+test "columns are found by name, and cells are tidied" {
+  text = "\u{feff}Per, Max ,MIN,url,Location,Employer,Role\r\nyear,2,1,x, Oslo,\"A, B\",\"Line\n cook\"\r\n"
+  range = Range { low: 1, high: 2 }
+  expect read(text, Schedule {}).ads
+    == [Ad { role: "Line cook", employer: "A, B", location: "Oslo", range }]
+}
+
+test "a mistake is refused with its line" {
+  (row, problem) = each(
+    (" ,x,1,2,year,", Problem.no_role),
+    ("a,x,lots,2,year,", Problem.not_an_amount("lots")),
+    ("a,x,1,2,,", Problem.not_a_period("")),
+    ("a,x,0.1,2,year,", Problem.out_of_range("0.1")),
+    ("a,x,3,2,year,", Problem.min_above_max),
+    ("a,x,1,2,year,eur", Problem.mixed_currencies("USD", "EUR")),
+  )
+  _ = read_rows("a,x,1,2,year,usd\n{row}\n") catch Invalid(invalid) {
+    expect invalid == Invalid { line: 3, problem }
+    return
+  }
+
+  expect false
+}
+
+expect read("role,employer,min,max\n", Schedule {}) fails Invalid {
+  line: 1,
+  problem: :missing_column("per"),
+}
+
+test "damaged input is read or refused, and never panics" (position: u16, new_byte: u8?) {
+  var input = copy "{header}\"a b\",x,\"1,000\",2.5k,week,usd\nb,,,7,hour,\n".bytes
+  index = Int(position) % input.size
+  if new_byte is some(byte) { input[index] = byte } else { input.truncate(index) }
+  _ = read(input.utf8_lossy(), Schedule {}) catch _ { return }
+}
