@@ -5,6 +5,7 @@ import io
 import system
 import ./ads
 import ./pay
+import ./roles
 
 // Estimates each role's yearly pay from a CSV file of job ads, and draws the roles as ridges.
 data Options {
@@ -35,7 +36,8 @@ fn read_listing(file: Path?, schedule: pay.Schedule) -> ads.Listing {
 fn run(options: Options) {
   schedule = pay.Schedule { hours: options.hours, weeks: options.weeks }
   listing = read_listing(options.file?.path(), schedule)
-  output = "{listing.ads.size.with_noun("ad", "ads")}\n"
+  by_role = roles.group(roles.without_repostings(listing.ads))
+  output = by_role.map(role => "{role.name}: {role.ranges.size.with_noun("ad", "ads")}\n").join("")
   io.with_stdout(add => add(output)) catch e { fail Failure.write_failed("{e}") }
 }
 

@@ -1,0 +1,41 @@
+// Removes repostings, and groups the ads that are left by role.
+import unicode
+import ./ads { Ad }
+import ./pay { Range }
+
+pub data Role { name: Text, ranges: List<Range> }
+
+// Two ads with the same job are one ad, posted twice.
+data Job { role: Text, employer: Text, location: Text, range: Range }
+
+fn job_of(ad: Ad) -> Job {
+  Job {
+    role: unicode.name_key(ad.role),
+    employer: unicode.name_key(ad.employer),
+    location: unicode.name_key(ad.location),
+    range: ad.range,
+  }
+}
+
+// Keeps the first posting of each job. Round ranges are common, so ads that name no employer can't
+// be told from different jobs, and are all kept.
+pub fn without_repostings(postings: [Ad]) -> List<Ad> {
+  var seen = Set<Job>(), distinct = List<Ad>()
+  for ad in postings {
+    is_new = seen.add(job_of(ad))
+    if is_new or ad.employer.is_empty() { distinct.push(ad) }
+  }
+
+  distinct
+}
+
+// Each role is named as its first ad spells it.
+pub fn group(distinct: [Ad]) -> List<Role> {
+  var by_key = Map<Text, Role>()
+  for ad in distinct {
+    edit role = by_key.get_or_insert(unicode.name_key(ad.role), Role { name: ad.role, ranges: [] })
+    role.ranges.push(ad.range)
+  }
+
+  by_key.values()
+}
