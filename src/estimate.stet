@@ -1,0 +1,128 @@
+// Estimates a role's pay distribution from its ads.
+//
+// Every ad is shared out by a guide, the result is blurred into the next guide, and that repeats
+// until the weights settle. Without the blur this is Turnbull's estimate, which piles all weight on
+// a few values: ads for 80k to 100k and 100k to 120k would both be put at exactly 100k.
+import ./blur { Blur }
+import ./pay { Pay, Range }
+import ./sharing { Edge, Guide, Room, ad_weight, guide_scale }
+
+// The weights have settled once a round moves less than one part in this many.
+const settled_parts = 100_000
+
+// Most roles settle in under 100 rounds. One with nearly all its ads open can creep on for longer.
+const max_rounds = 1000
+
+// `guide` is the one that the last round shared by, so nothing here is blurred.
+pub type Estimate { pub readonly ranges: List<Range>, guide: Guide }
+
+// The weight that the ads leave beyond some pay, with nothing to say how far.
+pub data Tail { weight: Int, limit: Pay }
+
+pub fn Estimate.new(take ranges: List<Range>) -> Estimate {
+  require not ranges.is_empty()
+
+  edges = edges_for(ranges)
+  var guide = guide_from(edges, List.filled(edges.size + 1, 1))
+  var weights = guide.share_out(ranges)
+  for _ in 0..max_rounds {
+    guide = guide_from(edges, weights)
+    previous = replace(edit weights, guide.share_out(ranges))
+    if weight_moved(previous, weights) < ranges.size * ad_weight / settled_parts { break }
+  }
+
+  Estimate { ranges, guide }
+}
+
+// Cuts the pay from the lowest floor to the highest ceiling into cells that are 1% wide. No ad says
+// anything about how pay is spread outside that. If there's no such pay, there's only one edge.
+fn edges_for(ranges: [Range]) -> List<Edge> {
+  lowest_floor = ranges.filter_map(range => range.low).min()
+  highest_ceiling = ranges.filter_map(range => range.high).max()
+  some(ceiling) = highest_ceiling else return [lowest_floor else panic("every ad has a limit")]
+
+  var edges = List<Edge>(), edge: Int = lowest_floor else (ceiling + 1)
+  while edge <= ceiling {
+    edges.push(edge)
+    edge += max(edge / 100, 1)
+  }
+
+  edges.push(ceiling + 1)
+  edges
+}
+
+// `weights` is as `Guide.share_out` returns it. The tails have no position to blur, so they stay.
+fn guide_from(edges: [Edge], weights: [Int]) -> Guide {
+  cells = blur_cells(edges, weights)
+  total = F64(weights.sum())
+  var room_below = List<Room>(), room: Room = 0
+  for edge in edges {
+    part = (F64(weights[0]) + cells.weight_below((F64(edge) - 0.5).ln())) / total
+
+    // Float rounding can leave this just below the room before it, or just above the whole.
+    room = (part * F64(guide_scale)).to_int_clamped(room, guide_scale)
+    room_below.push(room)
+  }
+
+  Guide(copy edges, room_below)
+}
+
+fn blur_cells(edges: [Edge], weights: [Int]) -> Blur { Blur(edges, weights[1..edges.size]) }
+
+fn weight_moved(before: [Int], after: [Int]) -> Int {
+  var change = 0
+  for at, weight in before { change += (after[at] - weight).abs() }
+  change / 2
+}
+
+pub fn Estimate.total_weight(self) -> Int { @ranges.size * ad_weight }
+
+// The weight that has a position, blurred for drawing. It leaves out the tails.
+pub fn Estimate.shape(self) -> Blur { blur_cells(@guide.edges, @guide.share_out(@ranges)) }
+
+// Returns none if every ad has a ceiling.
+pub fn Estimate.upper_tail(self) -> Tail? {
+  open = @ranges.filter(range => range.high is none)
+  lowest_open = try open.filter_map(range => range.low).min()
+  highest_ceiling = @ranges.filter_map(range => range.high).max() else lowest_open
+  Tail {
+    weight: @guide.share_out(open)[@guide.edges.size],
+    limit: max(lowest_open, highest_ceiling),
+  }
+}
+
+// Returns none if every ad has a floor.
+pub fn Estimate.lower_tail(self) -> Tail? {
+  open = @ranges.filter(range => range.low is none)
+  highest_open = try open.filter_map(range => range.high).max()
+  lowest_floor = @ranges.filter_map(range => range.low).min() else highest_open
+  Tail { weight: @guide.share_out(open)[0], limit: min(highest_open, lowest_floor) }
+}
+
+// The estimate gives the least and the most weight, since it doesn't say where in a tail pay lies.
+pub data Bounds { least: Int, most: Int }
+
+pub fn Estimate.weight_below(self, limit: Int) -> Bounds {
+  position = @guide.position(limit)
+  var least = 0, most = 0
+  for range in @ranges {
+    share = share_below(@guide, range, limit, position)
+    least += share.least
+    most += share.most
+  }
+
+  Bounds { least, most }
+}
+
+fn share_below(guide: Guide, range: Range, limit: Int, position: Int) -> Bounds {
+  if range.low is some(low) and limit <= low { return Bounds { least: 0, most: 0 } }
+  if range.high is some(high) and high < limit {
+    return Bounds { least: ad_weight, most: ad_weight }
+  }
+
+  weight = guide.stretch(range).weight_before(position)
+  Bounds {
+    least: if limit < guide.edges[0] { 0 } else { weight },
+    most: if limit > guide.edges[guide.edges.size - 1] { ad_weight } else { weight },
+  }
+}

@@ -1,0 +1,21 @@
+import ./pay { Pay, Range }
+
+pub fn between(low: Pay, high: Pay) -> Range { Range { low, high } }
+pub fn exactly(figure: Pay) -> Range { Range { low: figure, high: figure } }
+pub fn at_least(low: Pay) -> Range { Range { low, high: none } }
+pub fn at_most(high: Pay) -> Range { Range { low: none, high } }
+
+// Generated ads use a few round figures, as real ones do, so that they often tie and overlap.
+pub type Step = Int where 0 <= it <= 6
+pub type Quote = closed(Step, Step) | floor(Step) | ceiling(Step)
+pub type Quotes = List<Quote> where 1 <= it.size <= 12
+
+pub fn figure_at(step: Step) -> Pay { 60_000 + 10_000 * step }
+
+pub fn ranges_of(quotes: [Quote]) -> List<Range> {
+  quotes.map(quote => match quote {
+    :closed(a, b) => between(figure_at(min(a, b)), figure_at(max(a, b)))
+    :floor(step) => at_least(figure_at(step))
+    :ceiling(step) => at_most(figure_at(step))
+  })
+}
