@@ -4,8 +4,9 @@ import csv
 import io
 import system
 import ./ads
+import ./comparison
 import ./pay
-import ./roles
+import ./summary
 
 // Estimates each role's yearly pay from a CSV file of job ads, and draws the roles as ridges.
 data Options {
@@ -36,8 +37,7 @@ fn read_listing(file: Path?, schedule: pay.Schedule) -> ads.Listing {
 fn run(options: Options) {
   schedule = pay.Schedule { hours: options.hours, weeks: options.weeks }
   listing = read_listing(options.file?.path(), schedule)
-  by_role = roles.group(roles.without_repostings(listing.ads))
-  output = by_role.map(role => "{role.name}: {role.ranges.size.with_noun("ad", "ads")}\n").join("")
+  output = summary.as_table(comparison.compare(listing, schedule))
   io.with_stdout(add => add(output)) catch e { fail Failure.write_failed("{e}") }
 }
 

@@ -41,3 +41,18 @@ test "mistakes in the ads exit with 1, and mistakes in the command with 2" with 
     expect run_command("ads.csv --weeks 54").exit_code == 2
   })
 }
+
+test "the table lists the roles from the highest median down" with scenarios {
+  with_tool(() => {
+    expect run_command("ads.csv").stdout == """
+      Role   Ads        Median  The ads allow a median of
+      Pilot    1  undetermined  at least 150,000
+      Nurse    1  about 89,400  80,000 to 100,000
+      Cook     1        41,600  exactly 41,600
+
+      Yearly pay from 3 distinct ads, at 40 hours a week for 52 weeks. Left out: 1 reposting and 1 ad with no pay.
+
+      """
+    expect run_command("ads.csv --hours 37.5 --weeks 48").stdout.contains("exactly 36,000")
+  })
+}

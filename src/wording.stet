@@ -1,0 +1,52 @@
+// The phrases that the table and the picture share.
+import ./comparison { Comparison }
+import ./median { Median }
+import ./pay { Pay }
+
+pub fn median_text(median: Median) -> Text {
+  figure = median.estimate else return "undetermined"
+  if median.at_least == median.at_most { return figure.with_commas() }
+
+  // Three digits are all that an estimate is good for, unless they'd put it outside its limits.
+  rounded = to_three_digits(figure)
+  is_allowed = (median.at_least else rounded) <= rounded <= (median.at_most else rounded)
+  "about {(if is_allowed { rounded } else { figure }).with_commas()}"
+}
+
+pub fn limits_text(median: Median) -> Text {
+  match (median.at_least, median.at_most) {
+    (some(low), some(high)) if low == high => "exactly {low.with_commas()}"
+    (some(low), some(high)) => "{low.with_commas()} to {high.with_commas()}"
+    (some(low), none) => "at least {low.with_commas()}"
+    (none, some(high)) => "at most {high.with_commas()}"
+    (none, none) => "any pay"
+  }
+}
+
+fn to_three_digits(figure: Pay) -> Int {
+  var step = 1
+  while figure / step >= 1000 { step *= 10 }
+  (figure + step / 2) / step * step
+}
+
+// Says what the figures are, and what was left out of them.
+pub fn basis_text(comparison: Comparison) -> Text {
+  currency = if comparison.currency.is_empty() { "" } else { " in {comparison.currency}" }
+  hours = comparison.schedule.hours.text().without_trailing_zeros()
+  weeks = comparison.schedule.weeks.text().without_trailing_zeros()
+  distinct = comparison.rows.sum(row => row.ad_count()).with_noun("distinct ad", "distinct ads")
+  repostings = comparison.repostings.with_noun("reposting", "repostings")
+  without_pay = comparison.without_pay.with_noun("ad", "ads")
+  "Yearly pay{currency} from {distinct}, at {hours} hours a week for {weeks} weeks. "
+    + "Left out: {repostings} and {without_pay} with no pay."
+}
+
+test "an estimate is rounded, but never to a figure that the ads rule out" {
+  expect median_text(Median { estimate: 97_951, at_least: 1, at_most: 99_000 }) == "about 98,000"
+  expect median_text(Median { estimate: 97_951, at_least: 1, at_most: 97_990 }) == "about 97,951"
+  expect median_text(Median { estimate: 97_951, at_least: 97_951, at_most: 97_951 }) == "97,951"
+}
+
+test "a median is called undetermined exactly when it has no estimate" (median: Median) {
+  expect (median_text(median) == "undetermined") == (median.estimate is none)
+}
