@@ -2,23 +2,25 @@
 import ./ads { Listing }
 import ./estimate { Estimate }
 import ./median { Median, median_of }
-import ./pay { Schedule }
+import ./pay { Pay, Schedule }
 import ./roles { Role }
 
 pub data Row { name: Text, estimate: Estimate, median: Median }
 
 pub data Comparison {
   rows: List<Row>,
+  offer: Pay?,
   repostings: Int,
   without_pay: Int,
   currency: Text,
   schedule: Schedule,
 }
 
-pub fn compare(listing: Listing, schedule: Schedule) -> Comparison {
+pub fn compare(listing: Listing, schedule: Schedule, offer: Pay?) -> Comparison {
   distinct = roles.without_repostings(listing.ads)
   Comparison {
     rows: highest_first(roles.group(distinct).map(role => row_for(role))),
+    offer,
     repostings: listing.ads.size - distinct.size,
     without_pay: listing.without_pay,
     currency: listing.currency,

@@ -11,11 +11,12 @@ import ./summary
 // Estimates each role's yearly pay from a CSV file of job ads, and draws the roles as ridges.
 data Options {
   file: cli.FileOrDash?,  // has the columns role, employer, min, max and per
+  offer: Text?,           // your own offer, such as 95k or 48/hour
   hours: pay.Hours = 40,  // paid hours in a week
   weeks: pay.Weeks = 52,  // paid weeks in a year
 }
 
-Options is cli.Cli { file as "FILE" }
+Options is cli.Cli { file as "FILE", offer as "--offer PAY" }
 
 // The ways that a run can fail. Each one holds the message for the user.
 type Failure = invalid_ads(Text) | cannot_start(Text) | write_failed(Text)
@@ -34,10 +35,17 @@ fn read_listing(file: Path?, schedule: pay.Schedule) -> ads.Listing {
   listing
 }
 
+fn read_offer(text: Str, schedule: pay.Schedule) -> pay.Pay {
+  offer = schedule.read_offer(text)
+    else fail Failure.cannot_start("--offer must be pay such as 95k or 48/hour, but is \"{text}\"")
+  offer
+}
+
 fn run(options: Options) {
   schedule = pay.Schedule { hours: options.hours, weeks: options.weeks }
+  offer = options.offer.map(text => read_offer(text, schedule))
   listing = read_listing(options.file?.path(), schedule)
-  output = summary.as_table(comparison.compare(listing, schedule))
+  output = summary.as_table(comparison.compare(listing, schedule, offer))
   io.with_stdout(add => add(output)) catch e { fail Failure.write_failed("{e}") }
 }
 

@@ -56,3 +56,18 @@ test "the table lists the roles from the highest median down" with scenarios {
     expect run_command("ads.csv --hours 37.5 --weeks 48").stdout.contains("exactly 36,000")
   })
 }
+
+test "an offer is compared with each role, and never said to beat an open ad" with scenarios {
+  with_tool(() => {
+    expect run_command("ads.csv --offer 100/hour").stdout.starts_with("""
+      Role   Ads        Median  The ads allow a median of  208,000 beats
+      Pilot    1  undetermined  at least 150,000              0% to 100%
+      Nurse    1  about 89,400  80,000 to 100,000                   100%
+      Cook     1        41,600  exactly 41,600                      100%
+      """)
+    expect run_command("ads.csv --offer 89.4k").stdout.lines()[2].ends_with(" 50%")
+    expect run_command("ads.csv --offer 20/hour").stdout.lines()[3].ends_with(" 0%")
+    expect run_command("ads.csv --offer lots")
+      == refusal(2, "--offer must be pay such as 95k or 48/hour, but is \"lots\"")
+  })
+}

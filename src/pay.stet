@@ -83,3 +83,9 @@ fn Schedule.times_paid(self, period: Period) -> Int {
 pub fn Schedule.yearly(self, amount: Amount, period: Period) -> Pay? {
   Pay.of(try amount.units.mul_div(@times_paid(period), 10_000 * 10_000, :half_up))
 }
+
+// Reads an offer such as 95k or 48/hour as yearly pay.
+pub fn Schedule.read_offer(self, text: Str) -> Pay? {
+  (amount, period) = text.cut('/')
+  @yearly(try read_amount(amount), try read_period(period else "year"))
+}

@@ -36,3 +36,10 @@ test "a whole figure reads back, with or without commas" (pay: Pay) {
   expect yearly("{pay}", "year") == pay
   expect yearly(pay.with_commas(), "year") == pay
 }
+
+test "an offer is yearly unless it names a period" {
+  schedule = Schedule { hours: 30 }
+  expect schedule.read_offer("95k") == 95_000
+  expect schedule.read_offer("50/hour") == 78_000
+  expect schedule.read_offer(each("", "0", "50/", "/hour", "50/shift")) is none
+}

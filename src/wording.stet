@@ -1,5 +1,6 @@
 // The phrases that the table and the picture share.
 import ./comparison { Comparison }
+import ./estimate { Bounds, Estimate }
 import ./median { Median }
 import ./pay { Pay }
 
@@ -29,6 +30,23 @@ fn to_three_digits(figure: Pay) -> Int {
   (figure + step / 2) / step * step
 }
 
+// Says how much of a role's weight is below the offer. That's a range if the offer is in a tail.
+pub fn standing_text(estimate: Estimate, offer: Pay) -> Text {
+  Bounds { least, most } = estimate.weight_below(offer)
+  total = estimate.total_weight()
+  if least == most { return percent_text(least, total) }
+  "{100 * least / total}% to {(100 * most).ceil_div(total)}%"
+}
+
+// Only nothing is 0%, and only everything is 100%.
+pub fn percent_text(part: Int, total: Int) -> Text {
+  match (100 * part + total / 2) / total {
+    0 if part > 0 => "<1%"
+    100 if part < total => ">99%"
+    percent => "{percent}%"
+  }
+}
+
 // Says what the figures are, and what was left out of them.
 pub fn basis_text(comparison: Comparison) -> Text {
   currency = if comparison.currency.is_empty() { "" } else { " in {comparison.currency}" }
@@ -50,3 +68,6 @@ test "an estimate is rounded, but never to a figure that the ads rule out" {
 test "a median is called undetermined exactly when it has no estimate" (median: Median) {
   expect (median_text(median) == "undetermined") == (median.estimate is none)
 }
+
+expect [0, 1, 5, 994, 999, 1000].map(part => percent_text(part, 1000))
+  == ["0%", "<1%", "1%", "99%", ">99%", "100%"]
