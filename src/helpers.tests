@@ -1,4 +1,6 @@
-import ./pay { Pay, Range }
+import ./ads { Ad, Listing }
+import ./comparison { Comparison }
+import ./pay { Pay, Range, Schedule }
 
 pub fn between(low: Pay, high: Pay) -> Range { Range { low, high } }
 pub fn exactly(figure: Pay) -> Range { Range { low: figure, high: figure } }
@@ -18,4 +20,16 @@ pub fn ranges_of(quotes: [Quote]) -> List<Range> {
     :floor(step) => at_least(figure_at(step))
     :ceiling(step) => at_most(figure_at(step))
   })
+}
+
+// Compares roles that are called "role 0", "role 1" and so on.
+pub fn comparison_of(roles: [List<Range>], offer: Pay? = none) -> Comparison {
+  var listing = Listing {}
+  for number, ranges in roles {
+    for range in ranges {
+      listing.ads.push(Ad { role: "role {number}", employer: "", location: "", range })
+    }
+  }
+
+  comparison.compare(listing, Schedule {}, offer)
 }

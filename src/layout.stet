@@ -1,0 +1,78 @@
+// Turns the estimates into ridges, and places them on one axis.
+import ./axis { Axis }
+import ./comparison { Comparison }
+import ./estimate { Estimate }
+import ./spacing { Outline, columns }
+
+pub const column_width = axis.width / F64(columns - 1)
+
+// The height of a middling ridge, in tenths of a pixel.
+const typical_height = 900.0
+
+// There's an outline and a baseline for each of the comparison's rows.
+pub data Layout { axis: Axis, outlines: List<Outline>, baselines: List<Int> }
+
+pub fn lay_out(comparison: Comparison) -> Layout {
+  pay_axis = axis_for(comparison)
+  densities = comparison.rows.map(row => density(row.estimate, pay_axis))
+  scale = scale_for(densities)
+  outlines = densities.map(shares => outline_of(shares, scale))
+
+  var marked = List<Int>()
+  if comparison.offer is some(offer) {
+    column = column_before(pay_axis.x_of(offer))
+    marked = [column, column + 1]
+  }
+
+  Layout { axis: pay_axis, baselines: spacing.baselines(outlines, marked), outlines }
+}
+
+fn axis_for(comparison: Comparison) -> Axis {
+  var figures = [comparison.offer].filter_map(offer => offer)
+  for row in comparison.rows {
+    figures.extend(row.estimate.ranges.filter_map(range => range.low))
+    figures.extend(row.estimate.ranges.filter_map(range => range.high))
+  }
+
+  (some(lowest), some(highest)) = (figures.min(), figures.max()) else panic("there's an ad")
+  Axis(lowest, highest)
+}
+
+// Returns the part of the role's weight that's in each column.
+fn density(estimate: Estimate, pay_axis: Axis) -> List<F64> {
+  shape = estimate.shape()
+  List.filled_by(columns, column => {
+    left = shape.weight_below(pay_axis.log_pay_at((F64(column) - 0.5) * column_width))
+    right = shape.weight_below(pay_axis.log_pay_at((F64(column) + 0.5) * column_width))
+    (right - left) / F64(estimate.total_weight())
+  })
+}
+
+// All ridges share one scale, so that equal areas are equal parts of a role. A role that's wholly
+// in its tails has no ridge, and no say in the scale.
+fn scale_for(densities: [List<F64>]) -> F64 {
+  peaks = densities.filter_map(shares => shares.max()).filter(peak => peak > 0.0).sorted()
+  tallest = peaks.last() else return 0.0
+  min(typical_height / peaks[peaks.size / 2], F64(spacing.max_height) / tallest)
+}
+
+fn outline_of(shares: [F64], scale: F64) -> Outline {
+  var outline: Outline = [0; columns]
+  for column, share in shares {
+    outline[column] = (share * scale).round().to_int(0, spacing.max_height)
+      else panic("the scale fits the tallest ridge")
+  }
+
+  outline
+}
+
+fn column_before(x: F64) -> Int {
+  (x / column_width).floor().to_int(0, columns - 2) else panic("the axis holds every figure")
+}
+
+// Returns the height of the drawn outline at x, in pixels.
+pub fn height_at(outline: Outline, x: F64) -> F64 {
+  column = column_before(x)
+  part = x / column_width - F64(column)
+  (F64(outline[column]) * (1.0 - part) + F64(outline[column + 1]) * part) / 10.0
+}
