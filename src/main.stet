@@ -6,17 +6,23 @@ import system
 import ./ads
 import ./comparison
 import ./pay
+import ./picture
 import ./summary
 
 // Estimates each role's yearly pay from a CSV file of job ads, and draws the roles as ridges.
 data Options {
-  file: cli.FileOrDash?,  // has the columns role, employer, min, max and per
-  offer: Text?,           // your own offer, such as 95k or 48/hour
-  hours: pay.Hours = 40,  // paid hours in a week
-  weeks: pay.Weeks = 52,  // paid weeks in a year
+  file: cli.FileOrDash?,                 // has the columns role, employer, min, max and per
+  offer: Text?,                          // your own offer, such as 95k or 48/hour
+  out: cli.File?,                        // save to this file in place of printing
+  table: Bool,                           // write a table of text in place of the SVG
+  title: Text = "What the job ads pay",  // the heading of the SVG
+  hours: pay.Hours = 40,                 // paid hours in a week
+  weeks: pay.Weeks = 52,                 // paid weeks in a year
 }
 
-Options is cli.Cli { file as "FILE", offer as "--offer PAY" }
+Options is cli.Cli {
+  file as "FILE", offer as "--offer PAY", out as "-o --out FILE"
+}
 
 // The ways that a run can fail. Each one holds the message for the user.
 type Failure = invalid_ads(Text) | cannot_start(Text) | write_failed(Text)
@@ -41,12 +47,26 @@ fn read_offer(text: Str, schedule: pay.Schedule) -> pay.Pay {
   offer
 }
 
+fn refuse_to_overwrite(file: Path, out: Path) {
+  is_same = io.is_same_file(file, out) catch e { fail Failure.write_failed("{e}") }
+  if is_same { fail Failure.cannot_start("--out would overwrite the ads") }
+}
+
 fn run(options: Options) {
   schedule = pay.Schedule { hours: options.hours, weeks: options.weeks }
   offer = options.offer.map(text => read_offer(text, schedule))
-  listing = read_listing(options.file?.path(), schedule)
-  output = summary.as_table(comparison.compare(listing, schedule, offer))
-  io.with_stdout(add => add(output)) catch e { fail Failure.write_failed("{e}") }
+  (file, out) = (options.file?.path(), options.out?.path())
+  listing = read_listing(file, schedule)
+  if file is some(input) and out is some(target) { refuse_to_overwrite(input, target) }
+
+  compared = comparison.compare(listing, schedule, offer)
+  output = if options.table {
+    summary.as_table(compared)
+  } else {
+    picture.as_svg(compared, options.title)
+  }
+
+  io.save_or_print(out, add => add(output)) catch e { fail Failure.write_failed("{e}") }
 }
 
 fn report_error(exit_code: u8, message: Str) -> u8 {

@@ -1,5 +1,5 @@
 // These tests run the real main on a simulated machine.
-import server/scenarios { CommandResult, run_command }
+import server/scenarios { CommandResult, read_file, run_command }
 
 const header = "role,employer,min,max,per\n"
 
@@ -44,7 +44,7 @@ test "mistakes in the ads exit with 1, and mistakes in the command with 2" with 
 
 test "the table lists the roles from the highest median down" with scenarios {
   with_tool(() => {
-    expect run_command("ads.csv").stdout == """
+    expect run_command("ads.csv --table").stdout == """
       Role   Ads        Median  The ads allow a median of
       Pilot    1  undetermined  at least 150,000
       Nurse    1  about 89,400  80,000 to 100,000
@@ -53,21 +53,33 @@ test "the table lists the roles from the highest median down" with scenarios {
       Yearly pay from 3 distinct ads, at 40 hours a week for 52 weeks. Left out: 1 reposting and 1 ad with no pay.
 
       """
-    expect run_command("ads.csv --hours 37.5 --weeks 48").stdout.contains("exactly 36,000")
+    expect run_command("ads.csv --table --hours 37.5 --weeks 48").stdout.contains("exactly 36,000")
   })
 }
 
 test "an offer is compared with each role, and never said to beat an open ad" with scenarios {
   with_tool(() => {
-    expect run_command("ads.csv --offer 100/hour").stdout.starts_with("""
+    expect run_command("ads.csv --table --offer 100/hour").stdout.starts_with("""
       Role   Ads        Median  The ads allow a median of  208,000 beats
       Pilot    1  undetermined  at least 150,000              0% to 100%
       Nurse    1  about 89,400  80,000 to 100,000                   100%
       Cook     1        41,600  exactly 41,600                      100%
       """)
-    expect run_command("ads.csv --offer 89.4k").stdout.lines()[2].ends_with(" 50%")
-    expect run_command("ads.csv --offer 20/hour").stdout.lines()[3].ends_with(" 0%")
+    expect run_command("ads.csv --table --offer 89.4k").stdout.lines()[2].ends_with(" 50%")
+    expect run_command("ads.csv --table --offer 20/hour").stdout.lines()[3].ends_with(" 0%")
     expect run_command("ads.csv --offer lots")
       == refusal(2, "--offer must be pay such as 95k or 48/hour, but is \"lots\"")
+  })
+}
+
+test "the picture is printed or saved, but never over the ads" with scenarios {
+  with_tool(() => {
+    printed = run_command("ads.csv --title Wages").stdout
+    expect printed.starts_with("<svg ") and printed.contains("<title>Wages</title>")
+    expect run_command("ads.csv --title Wages -o pay.svg") == CommandResult {}
+    expect read_file("pay.svg") == printed
+    expect run_command("ads.csv -o ./ads.csv") == refusal(2, "--out would overwrite the ads")
+    expect read_file("ads.csv") == sample
+    expect run_command("ads.csv -o missing/pay.svg").exit_code == 3
   })
 }

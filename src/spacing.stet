@@ -12,7 +12,7 @@ pub type Height = Int where 0 <= it <= max_height
 pub type Outline = [Height; columns]
 
 // The room that a role's label needs.
-pub const min_gap = 380
+pub const min_gap = 440
 
 // How far a ridge stays below a peak or a marker behind it, so that the two outlines don't touch.
 pub const clearance = 80

@@ -20,7 +20,7 @@ test "a taller ridge in front is moved further down" {
 }
 
 test "a ridge also clears the peaks beyond its neighbor's" {
-  expect baselines([hill(100, 400), hill(300, 400), hill(100, 2400)], []) == [400, 780, 2600]
+  expect baselines([hill(100, 400), hill(300, 400), hill(100, 2400)], []) == [440, 880, 2640]
 }
 
 test "a marker at the foot of a ridge stays visible" {

@@ -19,7 +19,7 @@ expect_text() {
 }
 
 printf 'role,employer,min,max,per\nCook,Inn,20,20,hour\n' > ads.csv
-expect_exit 0 "$PROGRAM" ads.csv
+expect_exit 0 "$PROGRAM" ads.csv --table
 expect_text out 'exactly 41,600'
 
 expect_exit 2 "$PROGRAM" missing

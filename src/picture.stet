@@ -1,0 +1,135 @@
+// Draws the comparison as SVG. Lengths are in pixels, measured from the plot's top left corner.
+import markup
+import unicode
+import ./axis { Axis }
+import ./comparison { Comparison, Row }
+import ./layout { Layout, column_width, height_at }
+import ./spacing { Outline, columns }
+import ./wording
+
+const style: Html = embed "style.html"
+
+const margin = 32.0
+const header_height = 112.0
+const footer_height = 96.0
+
+// The space on each side of the plot.
+const gutter = 84.0
+
+// A longer name is cut short, and shown in full when the pointer is on its ridge.
+const max_name_columns = 44
+
+pub fn as_svg(comparison: Comparison, title: Str) -> Text {
+  plan = layout.lay_out(comparison)
+  bottom = baseline_of(plan, comparison.rows.size - 1)
+  left = margin + label_width(comparison.rows) + gutter
+  width = px(left + axis.width + gutter + margin)
+  height = px(header_height + bottom + footer_height)
+  rows = List.filled_by(comparison.rows.size, at => draw_row(comparison.rows[at], plan, at))
+  picture: Html = """
+    <svg xmlns="http://www.w3.org/2000/svg" width="{width}" height="{height}" viewBox="0 0 {width} {height}">
+    <title>{title}</title>
+    {style}<rect width="100%" height="100%" fill="#fcfaf5"/>
+    <text class="title" x="{margin}" y="46">{title}</text>
+    <text x="{margin}" y="68">{wording.basis_text(comparison)}</text>
+    <g transform="translate({px(left)} {header_height})">
+    {draw_axis(plan.axis, bottom)}{rows}</g>
+    {draw_key(header_height + bottom + 56.0)}</svg>
+
+    """
+  picture.xml()
+}
+
+fn px(length: F64) -> Text { length.to_fixed(1).without_trailing_zeros() }
+
+fn baseline_of(plan: Layout, at: Int) -> F64 { F64(plan.baselines[at]) / 10.0 }
+
+fn draw_axis(pay_axis: Axis, bottom: F64) -> List<Html> {
+  var parts = List<Html>()
+  for tick in pay_axis.ticks() {
+    (x, label) = (px(pay_axis.x_of(tick)), axis.tick_label(tick))
+    parts.push("""
+      <line class="grid" x1="{x}" x2="{x}" y1="-4" y2="{px(bottom + 8.0)}"/>
+      <text x="{x}" y="-10" text-anchor="middle">{label}</text>
+      <text x="{x}" y="{px(bottom + 24.0)}" text-anchor="middle">{label}</text>
+
+      """)
+  }
+
+  parts
+}
+
+// A row's own y is 0 on its baseline.
+fn draw_row(row: Row, plan: Layout, at: Int) -> Html {
+  outline = plan.outlines[at]
+  color = color_for(row, at, plan.outlines.size)
+  """
+    <g class="row" transform="translate(0 {px(baseline_of(plan, at))})"><title>{row.name}</title>
+    <line class="baseline" x2="{axis.width}"/>
+    {draw_ridge(outline, color)}
+    {draw_median(row, outline, plan.axis)}
+    {draw_label(row, color)}</g>
+
+    """
+}
+
+fn draw_ridge(outline: Outline, color: Str) -> Html {
+  first = outline.find_where(height => height > 0) else return ""
+  last = outline.find_last_where(height => height > 0) else first
+  var points = List<Text>()
+  for column in max(first - 1, 0)..=min(last + 1, columns - 1) {
+    points.push("{px(F64(column) * column_width)},{px(F64(-outline[column]) / 10.0)}")
+  }
+
+  "<polygon class='ridge' fill='{color}' points='{points.join(" ")}'/>"
+}
+
+// Colors run from blue at the top to sand at the bottom. An undetermined median's ridge is gray.
+fn color_for(row: Row, at: Int, row_count: Int) -> Text {
+  if row.median.estimate is none { return "#dcdad4" }
+  depth = (F64(at) + 0.5) / F64(row_count)
+  "hsl({px(250.0 - 240.0 * depth)}, {px(26.0 + 56.0 * depth * depth)}%, {px(60.0 + 18.0 * depth)}%)"
+}
+
+fn draw_median(row: Row, outline: Outline, pay_axis: Axis) -> Html {
+  x = pay_axis.x_of(row.median.estimate else return "")
+  "<line class='median' x1='{px(x)}' x2='{px(x)}' y1='0' y2='{px(-height_at(outline, x))}'/>"
+}
+
+fn draw_label(row: Row, color: Str) -> Html {
+  kind = if row.median.estimate is none { "undetermined" } else { "determined" }
+  """
+    <rect x="{7.0 - gutter}" y="-26" width="7" height="30" rx="2" fill="{color}"/>
+    <text x="{-gutter}" y="-14" text-anchor="end"><tspan class="name">{short_name(row)}</tspan> · {ad_count_text(row)}</text>
+    <text class="{kind}" x="{-gutter}" y="2" text-anchor="end">{median_label(row)}</text>
+    """
+}
+
+fn short_name(row: Row) -> Text { unicode.truncate(row.name, max_name_columns) }
+
+fn ad_count_text(row: Row) -> Text { row.ad_count().with_noun("ad", "ads") }
+
+fn median_label(row: Row) -> Text {
+  label = "median {wording.median_text(row.median)}"
+  if row.median.at_least == row.median.at_most { return label }
+  "{label} ({wording.limits_text(row.median)})"
+}
+
+// The viewer chooses the font, so this allows a generous width for each character.
+fn label_width(rows: [Row]) -> F64 {
+  var widest = 0.0
+  for row in rows {
+    name =
+      9.5 * F64(unicode.display_width(short_name(row))) + 6.5 * F64(ad_count_text(row).size + 3)
+    widest = max(widest, max(name, 6.2 * F64(median_label(row).size)))
+  }
+
+  widest
+}
+
+fn draw_key(y: F64) -> Html {
+  """
+    <text class="small" x="{margin}" y="{px(y)}">Equal areas are equal parts of a role's ads, on a logarithmic scale. An upright line is an estimated median, and brackets give the medians that the ads allow.</text>
+
+    """
+}
