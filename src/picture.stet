@@ -3,6 +3,7 @@ import markup
 import unicode
 import ./axis { Axis }
 import ./comparison { Comparison, Row }
+import ./estimate { Estimate, Tail }
 import ./layout { Layout, column_width, height_at }
 import ./spacing { Outline, columns }
 import ./wording
@@ -13,8 +14,9 @@ const margin = 32.0
 const header_height = 112.0
 const footer_height = 96.0
 
-// The space on each side of the plot.
-const gutter = 84.0
+// The space on each side of the plot, which the tails' arrows run into.
+const gutter = 96.0
+const arrow_overhang = gutter - 24.0
 
 // A longer name is cut short, and shown in full when the pointer is on its ridge.
 const max_name_columns = 44
@@ -66,6 +68,7 @@ fn draw_row(row: Row, plan: Layout, at: Int) -> Html {
   """
     <g class="row" transform="translate(0 {px(baseline_of(plan, at))})"><title>{row.name}</title>
     <line class="baseline" x2="{axis.width}"/>
+    {draw_tails(row.estimate, plan.axis)}
     {draw_ridge(outline, color)}
     {draw_median(row, outline, plan.axis)}
     {draw_label(row, color)}</g>
@@ -94,6 +97,30 @@ fn color_for(row: Row, at: Int, row_count: Int) -> Text {
 fn draw_median(row: Row, outline: Outline, pay_axis: Axis) -> Html {
   x = pay_axis.x_of(row.median.estimate else return "")
   "<line class='median' x1='{px(x)}' x2='{px(x)}' y1='0' y2='{px(-height_at(outline, x))}'/>"
+}
+
+// A tail is an arrow that leaves the axis, since it has no last value to be drawn at.
+fn draw_tails(estimate: Estimate, pay_axis: Axis) -> List<Html> {
+  var parts = List<Html>()
+  total = estimate.total_weight()
+  if estimate.lower_tail() is some(tail) { parts.push(draw_tail(tail, :lower, total, pay_axis)) }
+  if estimate.upper_tail() is some(tail) { parts.push(draw_tail(tail, :upper, total, pay_axis)) }
+  parts
+}
+
+table Side | tip: F64                    | barb: F64 | anchor: Str | relation: Str {
+  lower    | -arrow_overhang             | 6.0       | "start"     | "≤"
+  upper    | axis.width + arrow_overhang | -6.0      | "end"       | "≥"
+}
+
+fn draw_tail(tail: Tail, side: Side, total_weight: Int, pay_axis: Axis) -> Html {
+  (start, tip, back) = (px(pay_axis.x_of(tail.limit)), px(side.tip), px(side.tip + side.barb))
+  label =
+    "{wording.percent_text(tail.weight, total_weight)} {side.relation} {tail.limit.with_commas()}"
+  """
+    <path class="tail" d="M{start},-4V4M{start},0H{tip}M{back},-4L{tip},0L{back},4"/>
+    <text class="small" x="{tip}" y="-8" text-anchor="{side.anchor}">{label}</text>
+    """
 }
 
 fn draw_label(row: Row, color: Str) -> Html {
@@ -130,6 +157,7 @@ fn label_width(rows: [Row]) -> F64 {
 fn draw_key(y: F64) -> Html {
   """
     <text class="small" x="{margin}" y="{px(y)}">Equal areas are equal parts of a role's ads, on a logarithmic scale. An upright line is an estimated median, and brackets give the medians that the ads allow.</text>
+    <text class="small" x="{margin}" y="{px(y + 16.0)}">An arrow holds the part that open-ended ads leave beyond a figure, with nothing to say how far.</text>
 
     """
 }

@@ -1,5 +1,5 @@
 // These tests read the SVG back, so that they check what a viewer would show.
-import ./helpers { Quotes, at_least, between, comparison_of, exactly, ranges_of }
+import ./helpers { Quotes, at_least, at_most, between, comparison_of, exactly, ranges_of }
 import ./pay { Range }
 
 type Roles = List<Quotes> where 1 <= it.size <= 5
@@ -63,4 +63,14 @@ test "names and titles can't add markup" {
   svg = as_svg(compared, "</title><script>")
   expect svg.contains("R&amp;D &lt;script&gt;\u{fffd}")
   expect not svg.contains("<script")
+}
+
+test "an open ad gets an arrow off the axis, and no ridge of its own" {
+  svg = as_svg(comparison_of([[at_least(70_000)], [exactly(50_000)], [at_most(30_000)]]), "")
+  [floor, closed, ceiling] = drawn_rows(svg) else panic("three rows")
+  expect floor.points.is_empty() and floor.source.contains(">100% ≥ 70,000<")
+  expect ceiling.points.is_empty() and ceiling.source.contains(">100% ≤ 30,000<")
+  expect number(text_between(floor.source, ",0H", "M")) > axis.width
+  expect number(text_between(ceiling.source, ",0H", "M")) < 0.0
+  expect not closed.source.contains("tail")
 }

@@ -8,4 +8,5 @@ text { font: 12px Helvetica, Arial, sans-serif; fill: #5d6470 }
 .baseline { stroke: #b9b7b0 }
 .ridge { stroke: #1f2733; stroke-width: 1.1; stroke-linejoin: round }
 .median { stroke: #1f2733; stroke-width: 1.5 }
+.tail { stroke: #5d6470; stroke-width: 1.6; fill: none }
 </style>
