@@ -5,18 +5,22 @@ import ./axis { Axis }
 import ./comparison { Comparison, Row }
 import ./estimate { Estimate, Tail }
 import ./layout { Layout, column_width, height_at }
+import ./pay { Pay }
 import ./spacing { Outline, columns }
 import ./wording
 
 const style: Html = embed "style.html"
 
 const margin = 32.0
-const header_height = 112.0
+const header_height = 124.0
 const footer_height = 96.0
 
 // The space on each side of the plot, which the tails' arrows run into.
 const gutter = 96.0
 const arrow_overhang = gutter - 24.0
+
+// The column that says how much of each role the offer beats.
+const standing_width = 84.0
 
 // A longer name is cut short, and shown in full when the pointer is on its ridge.
 const max_name_columns = 44
@@ -25,9 +29,16 @@ pub fn as_svg(comparison: Comparison, title: Str) -> Text {
   plan = layout.lay_out(comparison)
   bottom = baseline_of(plan, comparison.rows.size - 1)
   left = margin + label_width(comparison.rows) + gutter
-  width = px(left + axis.width + gutter + margin)
+  right = gutter + margin + if comparison.offer is none { 0.0 } else { standing_width }
+  width = px(left + axis.width + right)
   height = px(header_height + bottom + footer_height)
   rows = List.filled_by(comparison.rows.size, at => draw_row(comparison.rows[at], plan, at))
+  offer: Html = if comparison.offer is some(figure) {
+    draw_offer(figure, comparison.rows, plan)
+  } else {
+    ""
+  }
+
   picture: Html = """
     <svg xmlns="http://www.w3.org/2000/svg" width="{width}" height="{height}" viewBox="0 0 {width} {height}">
     <title>{title}</title>
@@ -35,7 +46,7 @@ pub fn as_svg(comparison: Comparison, title: Str) -> Text {
     <text class="title" x="{margin}" y="46">{title}</text>
     <text x="{margin}" y="68">{wording.basis_text(comparison)}</text>
     <g transform="translate({px(left)} {header_height})">
-    {draw_axis(plan.axis, bottom)}{rows}</g>
+    {draw_axis(plan.axis, bottom)}{rows}{offer}</g>
     {draw_key(header_height + bottom + 56.0)}</svg>
 
     """
@@ -152,6 +163,28 @@ fn label_width(rows: [Row]) -> F64 {
   }
 
   widest
+}
+
+// This is painted over all the ridges. Their spacing keeps each mark's own outline in view.
+fn draw_offer(offer: Pay, rows: [Row], plan: Layout) -> Html {
+  x = plan.axis.x_of(offer)
+  right = axis.width + gutter + standing_width
+  var marks = List<Html>()
+  for at, row in rows {
+    baseline = baseline_of(plan, at)
+    marks.push("""
+      <circle class="offer-mark" fill="{color_for(row, at, rows.size)}" cx="{px(x)}" cy="{px(baseline - height_at(plan.outlines[at], x))}" r="4"/>
+      <text class="offer" x="{right}" y="{px(baseline)}" text-anchor="end">{wording.standing_text(row.estimate, offer)}</text>
+
+      """)
+  }
+
+  """
+    <text class="offer" x="{px(x)}" y="-30" text-anchor="middle">Your offer: {offer.with_commas()}</text>
+    <text class="offer" x="{right}" y="-30" text-anchor="end">It beats</text>
+    <line class="offer-line" x1="{px(x)}" x2="{px(x)}" y1="-4" y2="{px(baseline_of(plan, rows.size - 1) + 8.0)}"/>
+    {marks}
+    """
 }
 
 fn draw_key(y: F64) -> Html {

@@ -1,5 +1,7 @@
 // These tests read the SVG back, so that they check what a viewer would show.
-import ./helpers { Quotes, at_least, at_most, between, comparison_of, exactly, ranges_of }
+import ./helpers {
+  Quotes, Step, at_least, at_most, between, comparison_of, exactly, figure_at, ranges_of,
+}
 import ./pay { Range }
 
 type Roles = List<Quotes> where 1 <= it.size <= 5
@@ -73,4 +75,22 @@ test "an open ad gets an arrow off the axis, and no ridge of its own" {
   expect number(text_between(floor.source, ",0H", "M")) > axis.width
   expect number(text_between(ceiling.source, ",0H", "M")) < 0.0
   expect not closed.source.contains("tail")
+}
+
+test "the offer is marked at one x, on a visible part of each ridge" (roles: Roles, step: Step) {
+  offer = figure_at(step) + 4321
+  compared = comparison_of(roles.map(quotes => ranges_of(quotes)), offer)
+  svg = as_svg(compared, "")
+  rows = drawn_rows(svg)
+  marks = svg.split_text("<circle").list()[1..].map(mark => {
+    (number(text_between(mark, "cx=\"", "\"")), number(text_between(mark, "cy=\"", "\"")))
+  })
+
+  expect marks.size == rows.size
+  x = layout.lay_out(compared).axis.x_of(offer)
+  for at, (mark_x, mark_y) in marks {
+    // Coordinates are written to a tenth of a pixel.
+    expect (mark_x - x).abs() < 0.051 and (mark_y - rows[at].top_at(x)).abs() < 0.051
+    expect rows[at + 1..].all(front => front.top_at(x) > mark_y + 7.9)
+  }
 }

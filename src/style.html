@@ -9,4 +9,7 @@ text { font: 12px Helvetica, Arial, sans-serif; fill: #5d6470 }
 .ridge { stroke: #1f2733; stroke-width: 1.1; stroke-linejoin: round }
 .median { stroke: #1f2733; stroke-width: 1.5 }
 .tail { stroke: #5d6470; stroke-width: 1.6; fill: none }
+.offer { font-size: 13px; font-weight: bold; fill: #c8283c }
+.offer-line { stroke: #c8283c; stroke-width: 1.2; stroke-dasharray: 4 3 }
+.offer-mark { stroke: #c8283c; stroke-width: 2 }
 </style>
