@@ -16,7 +16,7 @@ const header_height = 124.0
 const footer_height = 96.0
 
 // The space on each side of the plot, which the tails' arrows run into.
-const gutter = 96.0
+const gutter = 108.0
 const arrow_overhang = gutter - 24.0
 
 // The column that says how much of each role the offer beats.
@@ -120,17 +120,21 @@ fn draw_tails(estimate: Estimate, pay_axis: Axis) -> List<Html> {
 }
 
 table Side | tip: F64                    | barb: F64 | anchor: Str | relation: Str {
-  lower    | -arrow_overhang             | 6.0       | "start"     | "≤"
-  upper    | axis.width + arrow_overhang | -6.0      | "end"       | "≥"
+  lower    | -arrow_overhang             | 6.0       | "start"     | "up to"
+  upper    | axis.width + arrow_overhang | -6.0      | "end"       | "from"
 }
 
 fn draw_tail(tail: Tail, side: Side, total_weight: Int, pay_axis: Axis) -> Html {
   (start, tip, back) = (px(pay_axis.x_of(tail.limit)), px(side.tip), px(side.tip + side.barb))
   label =
     "{wording.percent_text(tail.weight, total_weight)} {side.relation} {tail.limit.with_commas()}"
+
+  // Most roles have some open ad, so a slight tail is drawn faintly to let the large ones stand
+  // out.
+  kind = if tail.weight < total_weight / 20 { "slight" } else { "large" }
   """
-    <path class="tail" d="M{start},-4V4M{start},0H{tip}M{back},-4L{tip},0L{back},4"/>
-    <text class="small" x="{tip}" y="-8" text-anchor="{side.anchor}">{label}</text>
+    <path class="tail {kind}" d="M{start},-4V4M{start},0H{tip}M{back},-4L{tip},0L{back},4"/>
+    <text class="small {kind}" x="{tip}" y="-8" text-anchor="{side.anchor}">{label}</text>
     """
 }
 

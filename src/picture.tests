@@ -70,8 +70,8 @@ test "names and titles can't add markup" {
 test "an open ad gets an arrow off the axis, and no ridge of its own" {
   svg = as_svg(comparison_of([[at_least(70_000)], [exactly(50_000)], [at_most(30_000)]]), "")
   [floor, closed, ceiling] = drawn_rows(svg) else panic("three rows")
-  expect floor.points.is_empty() and floor.source.contains(">100% ≥ 70,000<")
-  expect ceiling.points.is_empty() and ceiling.source.contains(">100% ≤ 30,000<")
+  expect floor.points.is_empty() and floor.source.contains(">100% from 70,000<")
+  expect ceiling.points.is_empty() and ceiling.source.contains(">100% up to 30,000<")
   expect number(text_between(floor.source, ",0H", "M")) > axis.width
   expect number(text_between(ceiling.source, ",0H", "M")) < 0.0
   expect not closed.source.contains("tail")
