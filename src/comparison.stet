@@ -17,6 +17,10 @@ pub data Comparison {
 }
 
 pub fn compare(listing: Listing, schedule: Schedule, offer: Pay?) -> Comparison {
+  claim every at in 1..result.rows.size {
+    result.rows[at - 1].median.rank() >= result.rows[at].median.rank()
+  }
+
   distinct = roles.without_repostings(listing.ads)
   Comparison {
     rows: highest_first(roles.group(distinct).map(role => row_for(role))),
@@ -34,6 +38,11 @@ fn row_for(role: Role) -> Row {
 }
 
 // Roles that tie stay in the order of their first ads.
-fn highest_first(rows: [Row]) -> List<Row> { rows.sorted_by(row => -row.median.rank()) }
+fn highest_first(rows: [Row]) -> List<Row> {
+  claim is_permutation(result, rows)
+  claim every at in 1..result.size { result[at - 1].median.rank() >= result[at].median.rank() }
+
+  rows.sorted_by(row => -row.median.rank())
+}
 
 pub fn Row.ad_count(self) -> Int { @estimate.ranges.size }

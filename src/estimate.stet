@@ -15,12 +15,14 @@ const max_rounds = 1000
 
 // `guide` is the one that the last round shared by, so nothing here is blurred.
 pub type Estimate { pub readonly ranges: List<Range>, guide: Guide }
+  claim every range in @ranges { sharing.covers(@guide.edges, range) }
 
 // The weight that the ads leave beyond some pay, with nothing to say how far.
 pub data Tail { weight: Int, limit: Pay }
 
 pub fn Estimate.new(take ranges: List<Range>) -> Estimate {
   require not ranges.is_empty()
+  claim result.ranges == old ranges
 
   edges = edges_for(ranges)
   var guide = guide_from(edges, List.filled(edges.size + 1, 1))
@@ -37,6 +39,8 @@ pub fn Estimate.new(take ranges: List<Range>) -> Estimate {
 // Cuts the pay from the lowest floor to the highest ceiling into cells that are 1% wide. No ad says
 // anything about how pay is spread outside that. If there's no such pay, there's only one edge.
 fn edges_for(ranges: [Range]) -> List<Edge> {
+  claim every range in ranges { sharing.covers(result, range) }
+
   lowest_floor = ranges.filter_map(range => range.low).min()
   highest_ceiling = ranges.filter_map(range => range.high).max()
   some(ceiling) = highest_ceiling else return [lowest_floor else panic("every ad has a limit")]
@@ -53,6 +57,8 @@ fn edges_for(ranges: [Range]) -> List<Edge> {
 
 // `weights` is as `Guide.share_out` returns it. The tails have no position to blur, so they stay.
 fn guide_from(edges: [Edge], weights: [Int]) -> Guide {
+  claim result.edges == edges
+
   cells = blur_cells(edges, weights)
   total = F64(weights.sum())
   var room_below = List<Room>(), room: Room = 0
@@ -103,6 +109,16 @@ pub fn Estimate.lower_tail(self) -> Tail? {
 pub data Bounds { least: Int, most: Int }
 
 pub fn Estimate.weight_below(self, limit: Int) -> Bounds {
+  // An ad that's wholly below the limit counts in full, and one that's wholly above counts nothing.
+  claim result.least
+    >= ad_weight * @ranges.count(range => range.high is some(high) and high < limit)
+  claim result.most
+    <= ad_weight * @ranges.count(range => not (range.low is some(low) and low >= limit))
+  claim result.least <= result.most
+
+  // No pay is so high that an ad with no ceiling is surely below it.
+  claim result.least <= ad_weight * @ranges.size - @ranges.count(range => range.high is none)
+
   position = @guide.position(limit)
   var least = 0, most = 0
   for range in @ranges {

@@ -7,6 +7,25 @@ import ./pay { Pay, Range, max_pay }
 pub data Median { estimate: Pay?, at_least: Pay?, at_most: Pay? }
 
 pub fn median_of(estimate: Estimate) -> Median {
+  spec ranges = estimate.ranges
+
+  // A limit is missing, and the median undetermined, when half of the ads are open on that side.
+  claim (result.at_most is none) == (2 * ranges.count(range => range.high is none) >= ranges.size)
+  claim (result.at_least is none) == (2 * ranges.count(range => range.low is none) >= ranges.size)
+
+  // Each limit is one that more than half of the ads state, and an estimate is within both.
+  claim if result.at_least is some(figure) {
+    2 * ranges.count(range => range.low is some(low) and low >= figure) > ranges.size
+  }
+
+  claim if result.at_most is some(figure) {
+    2 * ranges.count(range => range.high is some(high) and high <= figure) > ranges.size
+  }
+
+  claim if result.estimate is some(figure) {
+    result.at_least is some(low) and result.at_most is some(high) and low <= figure <= high
+  }
+
   at_least = majority_floor(estimate.ranges)
   at_most = majority_ceiling(estimate.ranges)
   (some(low), some(high)) = (at_least, at_most)
@@ -24,12 +43,16 @@ pub fn Median.rank(self) -> Int {
 
 // Returns the highest pay that more than half of the ads promise.
 fn majority_floor(ranges: [Range]) -> Pay? {
+  claim (result is none) == (2 * ranges.count(range => range.low is none) >= ranges.size)
+
   if not most_pay_at_least(ranges, 1) { return none }
   first_where(1, max_pay, figure => not most_pay_at_least(ranges, figure + 1))
 }
 
 // Returns the lowest pay that more than half of the ads can't exceed.
 fn majority_ceiling(ranges: [Range]) -> Pay? {
+  claim (result is none) == (2 * ranges.count(range => range.high is none) >= ranges.size)
+
   if not most_pay_at_most(ranges, max_pay) { return none }
   first_where(1, max_pay, figure => most_pay_at_most(ranges, figure))
 }
@@ -57,6 +80,9 @@ fn halfway_point(estimate: Estimate, low: Pay, high: Pay) -> Pay? {
 // Finds where a test turns from false to true, by halving. Returns `to` if it's false until then.
 fn first_where(from: Pay, to: Pay, holds: fn(Pay) -> Bool) -> Pay {
   require from <= to
+  claim from <= result <= to
+  claim result == from or not holds(result - 1)
+  claim result == to or holds(result)
 
   var low = from, high = to
   while low < high {

@@ -20,8 +20,38 @@ fn job_of(ad: Ad) -> Job {
 // Keeps the first posting of each job. Round ranges are common, so ads that name no employer can't
 // be told from different jobs, and are all kept.
 pub fn without_repostings(postings: [Ad]) -> List<Ad> {
+  // No job is lost, none is made up, and none counts twice.
+  claim every ad in postings {
+    any kept in result { job_of(kept) == job_of(ad) }
+  }
+
+  claim every kept in result { postings.has(kept) }
+  claim every later in 0..result.size, earlier in 0..later {
+    if job_of(result[earlier]) returns first and job_of(result[later]) returns second {
+      first != second or result[later].employer.is_empty()
+    }
+  }
+
   var seen = Set<Job>(), distinct = List<Ad>()
-  for ad in postings {
+  for at, ad in postings {
+    invariant every job in seen {
+      any kept in distinct { job_of(kept) == job }
+    }
+
+    invariant every kept in distinct {
+      if job_of(kept) returns job { seen.has(job) }
+    }
+
+    invariant every done in postings[..at] {
+      if job_of(done) returns job { seen.has(job) }
+    }
+
+    invariant every later in 0..distinct.size, earlier in 0..later {
+      if job_of(distinct[earlier]) returns first and job_of(distinct[later]) returns second {
+        first != second or distinct[later].employer.is_empty()
+      }
+    }
+
     is_new = seen.add(job_of(ad))
     if is_new or ad.employer.is_empty() { distinct.push(ad) }
   }

@@ -28,6 +28,8 @@ pub fn Guide.new(take edges: List<Edge>, take room_below: List<Room>) -> Guide {
 // Returns where the pay below `limit` ends on the ruler. Every value between the edges gets one
 // more unit of room, so that an ad's stretch is never empty, however unlikely its pay.
 pub fn Guide.position(self, limit: Int) -> Int {
+  claim 0 < result < ruler_length
+
   next = @edges.partition_point(edge => edge <= limit)
   if next == 0 { return @room_below[0] + @edges[0] }
   cell = next - 1
@@ -49,6 +51,9 @@ pub fn Guide.stretch(self, range: Range) -> Stretch {
 
 // Returns how much of the ad's weight lies before this position.
 pub fn Stretch.weight_before(self, position: Int) -> Int {
+  claim 0 <= result <= ad_weight
+  claim if position < @end { result < ad_weight }
+
   if position <= @start { return 0 }
   if position >= @end { return ad_weight }
   ad_weight.mul_div(position - @start, @end - @start, :floor) else never
@@ -57,15 +62,60 @@ pub fn Stretch.weight_before(self, position: Int) -> Int {
 // Shares out every ad. Returns the weight below the first edge, the weight in each cell, and the
 // weight from the last edge up.
 pub fn Guide.share_out(self, ranges: [Range]) -> List<Int> {
+  claim result.size == @edges.size + 1
+  claim result.sum() == ranges.size * ad_weight
+  claim every at, edge in @edges {
+    result[..at + 1].sum() == ranges.sum(range => @stretch(range).weight_before(@position(edge)))
+  }
+
   stretches = ranges.map(range => @stretch(range))
   var weights = List<Int>(), shared = 0
-  for edge in @edges {
+  for done, edge in @edges {
+    invariant weights.size == done and weights.sum() == shared
+    invariant every at in 0..done {
+      weights[..at + 1].sum()
+        == ranges.sum(range => @stretch(range).weight_before(@position(@edges[at])))
+    }
+
     position = @position(edge)
     below = stretches.sum(stretch => stretch.weight_before(position))
+    prove below == ranges.sum(range => @stretch(range).weight_before(position))
     weights.push(below - shared)
     shared = below
   }
 
   weights.push(ranges.size * ad_weight - shared)
   weights
+}
+
+// Higher pay is further along the ruler.
+proof fn position_rises(guide: Guide, lower: Int, higher: Int) {
+  require lower <= higher
+  claim guide.position(lower) <= guide.position(higher)
+  claim if guide.edges[0] <= lower < higher <= guide.edges[guide.edges.size - 1] {
+    guide.position(lower) < guide.position(higher)
+  }
+}
+
+// A guide has a position for every value of a closed range. Open ones may run past its edges.
+pub spec fn covers(edges: [Edge], range: Range) -> Bool {
+  if range.low is some(low) and range.high is some(high) {
+    edges.size >= 1 and edges[0] <= low and high < edges[edges.size - 1]
+  } else {
+    true
+  }
+}
+
+// Whatever the guide, an ad puts all of its weight within its range.
+pub proof fn weight_stays_in_range(guide: Guide, range: Range, limit: Int) {
+  require covers(guide.edges, range)
+
+  spec weight = guide.stretch(range).weight_before(guide.position(limit))
+  claim if range.low is some(low) and limit <= low { weight == 0 }
+  claim if range.high is some(high) and high < limit { weight == ad_weight }
+  claim if range.high is none { weight < ad_weight }
+
+  if range.low is some(low) and limit <= low { position_rises(guide, limit, low) }
+  if range.high is some(high) and high < limit { position_rises(guide, high + 1, limit) }
+  if range.low is some(low) and range.high is some(high) { position_rises(guide, low, high + 1) }
 }
