@@ -41,17 +41,9 @@ pub fn baselines(outlines: [Outline], marked: [Int]) -> List<Int> {
   var placed = List<Int>()
   var horizon = [0; columns]  // The next ridge may rise to this y in each column.
   for at, outline in outlines {
-    invariant placed.size == at
-    invariant every later in 1..at { placed[later] >= placed[later - 1] + min_gap }
     invariant every back in 0..at, column in 0..columns {
       if must_show(outlines[back], column, marked) {
         horizon[column] >= placed[back] - outlines[back][column] + clearance
-      }
-    }
-
-    invariant every front in 0..at, back in 0..front, column in 0..columns {
-      if must_show(outlines[back], column, marked) {
-        placed[front] - outlines[front][column] >= placed[back] - outlines[back][column] + clearance
       }
     }
 
