@@ -53,7 +53,10 @@ fn density(estimate: Estimate, pay_axis: Axis) -> List<F64> {
 fn scale_for(densities: [List<F64>]) -> F64 {
   peaks = densities.filter_map(shares => shares.max()).filter(peak => peak > 0.0).sorted()
   tallest = peaks.last() else return 0.0
-  min(typical_height / peaks[peaks.size / 2], F64(spacing.max_height) / tallest)
+
+  // A whole role can't peak lower than this, so a lower peak is a sliver that its tails left over.
+  flattest = 1.0 / F64(columns)
+  min(typical_height / max(peaks[peaks.size / 2], flattest), F64(spacing.max_height) / tallest)
 }
 
 fn outline_of(shares: [F64], scale: F64) -> Outline {

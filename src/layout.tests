@@ -1,4 +1,4 @@
-import ./helpers { at_least, between, comparison_of, exactly }
+import ./helpers { at_least, at_most, between, comparison_of, exactly }
 import ./pay { Pay }
 
 fn area(outline: Outline) -> Int { outline.sum(height => Int(height)) }
@@ -26,4 +26,9 @@ test "any salaries and any offer can be laid out" (a: Pay, b: Pay, offer: Pay) {
   layout = lay_out(comparison_of([[exactly(a)], [exactly(b)]], offer))
   expect layout.outlines.all(outline => area(outline) > 0)
   _ = height_at(layout.outlines[0], layout.axis.x_of(offer))
+}
+
+test "a sliver of weight isn't blown up into a full ridge" {
+  layout = lay_out(comparison_of([[at_least(90_000), at_most(90_000)]]))
+  expect layout.outlines[0].all(height => height < 50)
 }
