@@ -22,6 +22,14 @@ printf 'role,employer,min,max,per\nCook,Inn,20,20,hour\n' > ads.csv
 expect_exit 0 "$PROGRAM" ads.csv --table
 expect_text out 'exactly 41,600'
 
+expect_exit 0 "$PROGRAM" --offer 45k --out pay.svg < ads.csv
+expect_text pay.svg 'Your offer: 45,000'
+
+printf 'Cook,Inn,30,20,hour\n' >> ads.csv
+expect_exit 1 "$PROGRAM" ads.csv --out pay.svg
+expect_text err 'line 3: min is above max'
+expect_text pay.svg 'Your offer: 45,000'
+
 expect_exit 2 "$PROGRAM" missing
 expect_text err 'no such file or folder'
 
