@@ -2,7 +2,7 @@
 
 ## Open questions
 - **When is a median undetermined?** The spec doesn't say. Here it's when half or more of a role's ads have no ceiling, or half or more have no floor, or the weight splits evenly across a gap. That's stricter than a statistician's estimate, which would still name a figure.
-- **Where does an undetermined median go in the order?** Here, by the figure in its label, and last if it has none.
+- **Where does an undetermined median go in the order?** Here, by its limits, and last if it has none.
 - **Is an ad that comes back with different pay a reposting?** Here it isn't, since it may be another level of the same job.
 
 ## Rules that must always hold
@@ -12,3 +12,18 @@
 4. A median that the ads don't determine is labeled that way, and never shown as an estimate.
 5. The ridges are in order of median, and no ridge hides another's highest peak.
 6. My offer is converted as the ads are, and is marked at the same pay on every ridge.
+
+## Other rules
+- A `min` or `max` of 0 is no limit, as job boards export it. An ad with no limits is left out and counted, and so a role with only such ads isn't shown.
+- Any other mistake in a row stops the run with its line number. So do two different currencies. A blank currency is taken to match.
+- An amount has no currency sign and at most four decimals. Commas may only mark thousands, and `k` means a thousand.
+- Yearly pay is rounded to a whole unit, and has to be from 1 to a trillion, which keeps the arithmetic exact.
+- `per` can also be hourly, daily, weekly, monthly, yearly or annual. Only hourly pay depends on `--hours`, and monthly and yearly pay don't depend on `--weeks`.
+- Names match whatever their case and spacing. A role is shown as its first ad spells it, and the picture cuts it at 44 columns.
+- An ad with a blank employer is never a reposting.
+- An even split leaves the median undetermined only if the gap is more than 1% wide. Otherwise it's the gap's middle.
+- An undetermined median is ordered by its one limit, or the middle of its two. Roles that tie keep the file's order.
+- An estimated median is shown to three digits, unless that would put it outside its limits.
+- An offer beats only pay that's strictly lower.
+- The sharing stops after 1,000 rounds even if it hasn't settled.
+- `--out` may not name the file of ads.
