@@ -36,6 +36,8 @@ pub fn median_of(estimate: Estimate) -> Median {
 
 // Returns the figure that a role is ordered by. A median with no limits at all comes below any.
 pub fn Median.rank(self) -> Int {
+  claim if @estimate is some(figure) { result == figure }
+
   if @estimate is some(figure) { return figure }
   if @at_least is some(low) and @at_most is some(high) { return (low + high) / 2 }
   @at_least else @at_most else 0
