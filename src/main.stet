@@ -53,6 +53,17 @@ fn refuse_to_overwrite(file: Path, out: Path) {
 }
 
 fn run(options: Options) {
+  spec asked = pay.Schedule { hours: options.hours, weeks: options.weeks }
+
+  // The ads and the offer are both converted by the schedule that the command line gives.
+  claim before comparison.compare(listing, schedule, _) {
+    schedule == asked and any ads.read(_, used) returned read { used == asked and read == listing }
+  }
+
+  claim before comparison.compare(_, _, offer) {
+    if options.offer is some(text) { offer == asked.read_offer(text) } else { offer is none }
+  }
+
   schedule = pay.Schedule { hours: options.hours, weeks: options.weeks }
   offer = options.offer.map(text => read_offer(text, schedule))
   (file, out) = (options.file?.path(), options.out?.path())

@@ -72,6 +72,26 @@ test "an offer is compared with each role, and never said to beat an open ad" wi
   })
 }
 
+test "the offer is converted by the same hours and weeks as the ads" with scenarios {
+  (amount, per, yearly) = each(
+    ("20", "hour", "36,000"),
+    ("200", "day", "48,000"),
+    ("900", "week", "43,200"),
+    ("5k", "month", "60,000"),
+    ("70k", "year", "70,000"),
+  )
+  with_tool(() => {
+    command = "--hours 37.5 --weeks 48 --offer {amount}/{per}"
+    input = "{header}Cook,Inn,{amount},{amount},{per}\n"
+    report = run_command("{command} --table", input: input).stdout
+    expect report.contains(" {yearly} beats\n") and report.contains(" exactly {yearly} ")
+    expect report.contains(" at 37.5 hours a week for 48 weeks.")
+
+    svg = run_command(command, input: input).stdout
+    expect svg.contains(">Your offer: {yearly}<") and svg.contains(">median {yearly}<")
+  })
+}
+
 test "the picture is printed or saved, but never over the ads" with scenarios {
   with_tool(() => {
     printed = run_command("ads.csv --title Wages").stdout

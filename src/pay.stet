@@ -79,8 +79,23 @@ fn Schedule.times_paid(self, period: Period) -> Int {
   }
 }
 
+// A year's pay before rounding, in hundred-millionths. An amount's units are ten-thousandths, and
+// those of hours and weeks are hundredths.
+spec fn exact_yearly(schedule: Schedule, amount: Amount, period: Period) -> Int {
+  match period {
+    :hour => amount.units * schedule.hours.units * schedule.weeks.units
+    :day => amount.units * 5 * schedule.weeks.units * 100
+    :week => amount.units * schedule.weeks.units * 100
+    :month => amount.units * 12 * 10_000
+    :year => amount.units * 10_000
+  }
+}
+
 // Rounds to the nearest whole unit. Returns none if that's zero or above `max_pay`.
 pub fn Schedule.yearly(self, amount: Amount, period: Period) -> Pay? {
+  spec rounded = (exact_yearly(self, amount, period) + 50_000_000) / 100_000_000
+  claim if 1 <= rounded <= max_pay { result == rounded } else { result is none }
+
   Pay.of(try amount.units.mul_div(@times_paid(period), 10_000 * 10_000, :half_up))
 }
 
