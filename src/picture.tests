@@ -37,6 +37,43 @@ fn Drawn.top_at(self, x: F64) -> F64 {
   @baseline
 }
 
+// Returns a number from each element that begins with `start`, whichever quotes it's in.
+fn attributes(source: Str, start: Str, name: Str) -> List<F64> {
+  source.replace("'", "\"")
+    .split_text(start)
+    .list()[1..]
+    .map(element => { number(text_between(element.cut('>').0, " {name}=\"", "\"")) })
+}
+
+// The labeled grid lines are all that a reader has to tell what pay an x stands for.
+data Tick { x: F64, figure: F64 }
+data Ruler { ticks: List<Tick> }
+
+fn Ruler.new(svg: Str) -> Ruler {
+  ticks = svg.split_text("<line class=\"grid\"").list()[1..].map(rest => {
+    x = text_between(rest, "x1=\"", "\"") else panic("a grid line has an x")
+    label = text_between(rest, "<text x=\"{x}\" y=\"-10\" text-anchor=\"middle\">", "k<")
+    Tick { x: number(x), figure: 1000.0 * number(label) }
+  })
+
+  Ruler { ticks }
+}
+
+// Goes by the first and the last tick. Each of the three coordinates is rounded to 0.1.
+fn Ruler.puts(self, figure: F64, x: F64) -> Bool {
+  (first, last) = (@ticks[0], @ticks[@ticks.size - 1])
+  part = (figure / first.figure).ln() / (last.figure / first.figure).ln()
+  rounding = 0.0501 * (1.0 + part.abs() + (1.0 - part).abs())
+  (first.x + part * (last.x - first.x) - x).abs() <= rounding
+}
+
+// Returns what's written under "It beats" at the height of this row.
+fn standing_beside(svg: Str, row: Drawn) -> Text? {
+  text_between(svg, "y=\"{row.baseline}\" text-anchor=\"end\">", "<")
+    ?.replace("&lt;", "<")
+    .replace("&gt;", ">")
+}
+
 test "no ridge is painted over another's highest peak" (roles: Roles) {
   rows = drawn_rows(as_svg(comparison_of(roles.map(quotes => ranges_of(quotes))), ""))
   expect rows.size == roles.size
@@ -93,4 +130,90 @@ test "the offer is marked at one x, on a visible part of each ridge" (roles: Rol
     expect (mark_x - x).abs() < 0.051 and (mark_y - rows[at].top_at(x)).abs() < 0.051
     expect rows[at + 1..].all(front => front.top_at(x) > mark_y + 7.9)
   }
+}
+
+test "the offer's line and marks stand at its pay on the labeled axis" (roles: Roles, step: Step) {
+  offer = figure_at(step) + 4321
+  svg = as_svg(comparison_of(roles.map(quotes => ranges_of(quotes)), offer), "")
+  ruler = Ruler(svg)
+  expect ruler.ticks.all(tick => ruler.puts(tick.figure, tick.x))
+
+  line = "<line class=\"offer-line\""
+  places =
+    attributes(svg, line, "x1") + attributes(svg, line, "x2") + attributes(svg, "<circle", "cx")
+  expect places.size == 2 + roles.size and places.all(x => ruler.puts(F64(offer), x))
+  expect svg.contains(">Your offer: {offer.with_commas()}<")
+}
+
+test "each role has its own figure for how much the offer beats" {
+  roles: List<List<Range>> = [
+    [exactly(40_000)],
+    [exactly(50_000), exactly(95_000), exactly(110_000), exactly(120_000), exactly(130_000)],
+    [at_least(70_000)],
+    [exactly(200_000)],
+  ]
+
+  svg = as_svg(comparison_of(roles, offer: 100_000), "")
+  expect drawn_rows(svg).map(row => standing_beside(svg, row) else "")
+    == ["0%", "40%", "0% to 100%", "100%"]
+  expect not as_svg(comparison_of(roles), "").contains("class=\"offer")
+}
+
+test "each row shows its own role's name, ads, median and standing" (roles: Roles, step: Step) {
+  offer = figure_at(step) + 4321
+  compared = comparison_of(roles.map(quotes => ranges_of(quotes)), offer)
+  svg = as_svg(compared, "")
+  for at, drawn in drawn_rows(svg) {
+    row = compared.rows[at]
+    role = row.name.trim_prefix("role ").to_int() else panic("the roles are numbered")
+    expect drawn.source.contains(">{row.name}</tspan> · {roles[role].size} ad")
+    expect drawn.source.contains(">median {wording.median_text(row.median)}")
+    expect standing_beside(svg, drawn) == wording.standing_text(row.estimate, offer)
+  }
+}
+
+test "a median's line stands at its pay, from the baseline up to the ridge" (roles: Roles) {
+  compared = comparison_of(roles.map(quotes => ranges_of(quotes)))
+  svg = as_svg(compared, "")
+  for at, drawn in drawn_rows(svg) {
+    ends = ["x1", "x2", "y1", "y2"].flat_map(name => {
+      attributes(drawn.source, "<line class=\"median\"", name)
+    })
+
+    expect drawn.source.contains("#dcdad4") == ends.is_empty()
+    some(figure) = compared.rows[at].median.estimate else {
+      expect ends.is_empty()
+      continue
+    }
+
+    [x1, x2, y1, y2] = ends else panic("an estimate has one line")
+    expect x1 == x2 and Ruler(svg).puts(F64(figure), x1) and y1 == 0.0
+
+    // The line's true x is within 0.05 of the one that's written.
+    (left, right) = (drawn.top_at(x1 - 0.05), drawn.top_at(x1 + 0.05))
+    expect min(left, right) - 0.1 <= drawn.baseline + y2 <= max(left, right) + 0.1
+  }
+}
+
+test "each ridge is centered on its own role's pay" {
+  roles: List<List<Range>> = [[exactly(45_000)], [exactly(180_000)], [exactly(70_000)]]
+  svg = as_svg(comparison_of(roles), "")
+  for at, row in drawn_rows(svg) {
+    center = row.points.sum(((x, y)) => x * y) / row.points.sum(((_, y)) => y)
+    expect Ruler(svg).puts([180_000.0, 70_000.0, 45_000.0][at], center)
+  }
+}
+
+test "each arrow starts at the pay that its label gives" {
+  ranges: List<Range> = [
+    at_most(30_000),
+    between(50_000, 60_000),
+    at_least(90_000),
+    at_least(95_000),
+  ]
+  svg = as_svg(comparison_of([ranges]), "")
+  [_, lower, upper] = svg.split_text("<path").list() else panic("two arrows")
+  expect lower.contains(">25% up to 30,000<") and upper.contains(">50% from 90,000<")
+  expect Ruler(svg).puts(30_000.0, number(text_between(lower, "d=\"M", ",")))
+  expect Ruler(svg).puts(90_000.0, number(text_between(upper, "d=\"M", ",")))
 }
