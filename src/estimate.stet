@@ -16,6 +16,14 @@ const max_rounds = 1000
 // `guide` is the one that the last round shared by, so nothing here is blurred.
 pub type Estimate { pub readonly ranges: List<Range>, guide: Guide }
   claim every range in @ranges { sharing.covers(@guide.edges, range) }
+  claim every range in @ranges { reaches(@guide.edges, range) }
+
+// The edges start no higher than the ad's floor, and end above its ceiling.
+spec fn reaches(edges: [Edge], range: Range) -> Bool {
+  edges.size >= 1
+    and (if range.low is some(low) { edges[0] <= low } else { true })
+    and (if range.high is some(high) { high < edges[edges.size - 1] } else { true })
+}
 
 // The weight that the ads leave beyond some pay, with nothing to say how far.
 pub data Tail { weight: Int, limit: Pay }
@@ -40,6 +48,7 @@ pub fn Estimate.new(take ranges: List<Range>) -> Estimate {
 // anything about how pay is spread outside that. If there's no such pay, there's only one edge.
 fn edges_for(ranges: [Range]) -> List<Edge> {
   claim every range in ranges { sharing.covers(result, range) }
+  claim every range in ranges { reaches(result, range) }
 
   lowest_floor = ranges.filter_map(range => range.low).min()
   highest_ceiling = ranges.filter_map(range => range.high).max()
@@ -108,7 +117,24 @@ pub fn Estimate.lower_tail(self) -> Tail? {
 // The estimate gives the least and the most weight, since it doesn't say where in a tail pay lies.
 pub data Bounds { least: Int, most: Int }
 
+// Each ad adds its own share, once.
+pub spec fn Estimate.surely_below(self, limit: Edge) -> Int {
+  @ranges.sum(range => share_of(@guide, range, limit).least)
+}
+
+pub spec fn Estimate.possibly_below(self, limit: Edge) -> Int {
+  @ranges.sum(range => share_of(@guide, range, limit).most)
+}
+
+spec fn share_of(guide: Guide, range: Range, limit: Edge) -> Bounds {
+  share_below(guide, range, limit, guide.position(limit))
+}
+
 pub fn Estimate.weight_below(self, limit: Int) -> Bounds {
+  claim if 1 <= limit <= pay.max_pay + 1 {
+    result.least == @surely_below(limit) and result.most == @possibly_below(limit)
+  }
+
   // An ad that's wholly below the limit counts in full, and one that's wholly above counts nothing.
   claim result.least
     >= ad_weight * @ranges.count(range => range.high is some(high) and high < limit)
@@ -141,4 +167,36 @@ fn share_below(guide: Guide, range: Range, limit: Int, position: Int) -> Bounds 
     least: if limit < guide.edges[0] { 0 } else { weight },
     most: if limit > guide.edges[guide.edges.size - 1] { ad_weight } else { weight },
   }
+}
+
+// Higher pay never has less weight below it.
+pub proof fn weight_below_rises(estimate: Estimate, lower: Edge, higher: Edge) {
+  require lower <= higher
+  claim estimate.surely_below(lower) <= estimate.surely_below(higher)
+  claim estimate.possibly_below(lower) <= estimate.possibly_below(higher)
+
+  spec guide = estimate.guide
+  prove every range in estimate.ranges {
+    share_of(guide, range, lower).least <= share_of(guide, range, higher).least
+      and share_of(guide, range, lower).most <= share_of(guide, range, higher).most
+  } by {
+    sharing.weight_rises(guide, range, lower, higher)
+  }
+}
+
+// The ads that are wholly below a limit count in full, and those wholly above it count nothing.
+pub proof fn weight_follows_ads(estimate: Estimate, limit: Edge) {
+  spec ranges = estimate.ranges
+  claim ad_weight * ranges.count(range => range.high is some(high) and high < limit)
+    <= estimate.surely_below(limit)
+  claim estimate.surely_below(limit) <= estimate.possibly_below(limit)
+  claim estimate.possibly_below(limit)
+    <= ad_weight * (ranges.size - ranges.count(range => range.low is some(low) and low >= limit))
+}
+
+// The weight is only in doubt below every floor, or above every ceiling.
+pub proof fn weight_is_definite(estimate: Estimate, limit: Edge) {
+  require any range in estimate.ranges { range.low is some(low) and low <= limit }
+  require any range in estimate.ranges { range.high is some(high) and limit <= high + 1 }
+  claim estimate.surely_below(limit) == estimate.possibly_below(limit)
 }

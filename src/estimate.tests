@@ -89,6 +89,15 @@ test "the shape and the tails add up to all the ads" (quotes: Quotes) {
   expect estimate.shape().weight_below(100.0) == F64(quotes.size * ad_weight - tails)
 }
 
+test "the percentages and the ridge come from the same sharing" (quotes: Quotes) {
+  estimate = Estimate(ranges_of(quotes))
+  weights = estimate.guide.share_out(estimate.ranges)
+  for at, edge in estimate.guide.edges {
+    below = weights[..at + 1].sum()
+    expect estimate.weight_below(edge) == Bounds { least: below, most: below }
+  }
+}
+
 test "the order of the ads doesn't matter" (quotes: Quotes) {
   ranges = ranges_of(quotes)
   expect Estimate(ranges).guide == Estimate(ranges.reversed()).guide

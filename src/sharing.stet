@@ -97,6 +97,15 @@ proof fn position_rises(guide: Guide, lower: Int, higher: Int) {
   }
 }
 
+// Moving up the pay scale never takes back any of an ad's weight.
+pub proof fn weight_rises(guide: Guide, range: Range, lower: Int, higher: Int) {
+  require lower <= higher
+  claim guide.stretch(range).weight_before(guide.position(lower))
+    <= guide.stretch(range).weight_before(guide.position(higher))
+
+  position_rises(guide, lower, higher)
+}
+
 // A guide has a position for every value of a closed range. Open ones may run past its edges.
 pub spec fn covers(edges: [Edge], range: Range) -> Bool {
   if range.low is some(low) and range.high is some(high) {
