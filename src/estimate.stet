@@ -17,6 +17,7 @@ const max_rounds = 1000
 pub type Estimate { pub readonly ranges: List<Range>, guide: Guide }
   claim every range in @ranges { sharing.covers(@guide.edges, range) }
   claim every range in @ranges { reaches(@guide.edges, range) }
+  claim @ranges.size * ad_weight <= Int.max_value()
 
 // The edges start no higher than the ad's floor, and end above its ceiling.
 spec fn reaches(edges: [Edge], range: Range) -> Bool {
@@ -131,6 +132,7 @@ spec fn share_of(guide: Guide, range: Range, limit: Edge) -> Bounds {
 }
 
 pub fn Estimate.weight_below(self, limit: Int) -> Bounds {
+  claim never panics
   claim if 1 <= limit <= pay.max_pay + 1 {
     result.least == @surely_below(limit) and result.most == @possibly_below(limit)
   }
@@ -147,7 +149,9 @@ pub fn Estimate.weight_below(self, limit: Int) -> Bounds {
 
   position = @guide.position(limit)
   var least = 0, most = 0
-  for range in @ranges {
+  for done, range in @ranges {
+    invariant 0 <= least <= most <= done * ad_weight
+
     share = share_below(@guide, range, limit, position)
     least += share.least
     most += share.most

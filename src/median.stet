@@ -1,10 +1,26 @@
 // A role's median: what its ads fix for certain, and the estimate between those limits.
-import ./estimate { Estimate }
+import ./estimate { Estimate, weight_below_rises, weight_follows_ads, weight_is_definite }
 import ./pay { Pay, Range, max_pay }
+import ./sharing { ad_weight }
 
 // The median is within `at_least` and `at_most` whatever each job really pays. It's undetermined if
 // there's no `estimate`.
 pub data Median { estimate: Pay?, at_least: Pay?, at_most: Pay? }
+
+// Half of the weight is at `from` or below, half is at `to` or above, and they're over 1% apart.
+spec fn is_even_gap(estimate: Estimate, from: Pay, to: Pay) -> Bool {
+  total = ad_weight * estimate.ranges.size
+  100 * to > 101 * from
+    and 2 * estimate.surely_below(from + 1) >= total
+    and 2 * estimate.possibly_below(to) <= total
+}
+
+// No more than half of the weight is below the figure, and no more than half is above it.
+spec fn halves(estimate: Estimate, figure: Pay) -> Bool {
+  2 * estimate.possibly_below(figure)
+    <= ad_weight * estimate.ranges.size
+    <= 2 * estimate.surely_below(figure + 1)
+}
 
 pub fn median_of(estimate: Estimate) -> Median {
   spec ranges = estimate.ranges
@@ -26,11 +42,59 @@ pub fn median_of(estimate: Estimate) -> Median {
     result.at_least is some(low) and result.at_most is some(high) and low <= figure <= high
   }
 
+  // The limits are as tight as the ads allow.
+  claim if result.at_least is some(figure) {
+    2 * ranges.count(range => range.low is some(low) and low > figure) <= ranges.size
+  }
+
+  claim if result.at_most is some(figure) {
+    2 * ranges.count(range => range.high is some(high) and high < figure) <= ranges.size
+  }
+
+  // A median with both limits has an estimate unless there's a gap, and the estimate is a median.
+  claim if result.at_least is not none and result.at_most is not none {
+    (result.estimate is none) == any from: Pay, to: Pay { is_even_gap(estimate, from, to) }
+  }
+
+  claim if result.estimate is some(figure) { halves(estimate, figure) }
+
+  // However the weight was shared, no estimate is made up for two halves of the ads that are more
+  // than 1% apart, and none is withheld if the ads fix the median to within 1%.
+  claim every from: Pay, to: Pay {
+    if 100 * to > 101 * from
+        and 2 * ranges.count(range => range.high is some(high) and high <= from) >= ranges.size
+        and 2 * ranges.count(range => range.low is some(low) and low >= to) >= ranges.size {
+      result.estimate is none
+    }
+  }
+
+  claim if result.at_least is some(low)
+      and result.at_most is some(high)
+      and 100 * high <= 101 * low {
+    result.estimate is not none
+  }
+
   at_least = majority_floor(estimate.ranges)
   at_most = majority_ceiling(estimate.ranges)
   (some(low), some(high)) = (at_least, at_most)
     else return Median { estimate: none, at_least, at_most }
 
+  prove every from: Pay, to: Pay {
+    if 100 * to > 101 * from
+        and 2 * ranges.count(range => range.high is some(ceiling) and ceiling <= from)
+          >= ranges.size
+        and 2 * ranges.count(range => range.low is some(floor) and floor >= to) >= ranges.size {
+      is_even_gap(estimate, from, to)
+    }
+  } by {
+    weight_follows_ads(estimate, from + 1)
+    weight_follows_ads(estimate, to)
+  }
+
+  proof weight_follows_ads(estimate, low)
+  proof weight_follows_ads(estimate, high + 1)
+  prove any range in ranges { range.low is some(floor) and floor <= low }
+  prove any range in ranges { range.high is some(ceiling) and ceiling >= high }
   Median { estimate: halfway_point(estimate, low, high), at_least, at_most }
 }
 
@@ -70,12 +134,40 @@ fn most_pay_at_most(ranges: [Range], figure: Int) -> Bool {
 // Returns none if the weight splits evenly across a gap of more than 1%, since any pay in the gap
 // is as good a median as any other.
 fn halfway_point(estimate: Estimate, low: Pay, high: Pay) -> Pay? {
+  spec total = ad_weight * estimate.ranges.size
+  proved require 2 * estimate.possibly_below(low) < total < 2 * estimate.surely_below(high + 1)
+  proved require any range in estimate.ranges { range.low is some(floor) and floor <= low }
+  proved require any range in estimate.ranges { range.high is some(ceiling) and ceiling >= high }
+  claim (result is none) == any from: Pay, to: Pay { is_even_gap(estimate, from, to) }
+  claim if result is some(figure) { low <= figure <= high and halves(estimate, figure) }
+
   half = estimate.total_weight() / 2
   reaches_half = first_where(low, high, figure => estimate.weight_below(figure + 1).least >= half)
   passes_half =
     first_where(reaches_half, high, figure => { estimate.weight_below(figure + 1).least > half })
 
+  proof weight_is_definite(estimate, reaches_half)
+  proof weight_is_definite(estimate, passes_half)
+  prove 2 * estimate.possibly_below(reaches_half)
+    < total
+    <= 2 * estimate.surely_below(reaches_half + 1)
+  prove 2 * estimate.possibly_below(passes_half)
+    <= total
+    < 2 * estimate.surely_below(passes_half + 1)
+  prove every from: Pay, to: Pay {
+    if is_even_gap(estimate, from, to) { reaches_half <= from and to <= passes_half }
+  } by {
+    if from < reaches_half { weight_below_rises(estimate, from + 1, reaches_half) }
+    if passes_half < to { weight_below_rises(estimate, passes_half + 1, to) }
+    weight_follows_ads(estimate, to)
+  }
+
+  prove is_even_gap(estimate, reaches_half, passes_half)
+    == (passes_half - reaches_half > reaches_half / 100)
   if passes_half - reaches_half > reaches_half / 100 { return none }
+  spec middle = (reaches_half + passes_half) / 2
+  proof weight_below_rises(estimate, reaches_half + 1, middle + 1)
+  proof weight_below_rises(estimate, middle, passes_half)
   (reaches_half + passes_half) / 2
 }
 

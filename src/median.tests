@@ -32,6 +32,19 @@ test "the median is undetermined if the ads split evenly across a gap" {
     is some(99_990..=100_010)
 }
 
+test "a gap leaves the median undetermined only if it's more than 1% wide" {
+  expect median_for([exactly(50_000), exactly(50_500)]).estimate == 50_250
+  expect median_for([exactly(50_000), exactly(50_501)]).estimate is none
+  expect median_for([between(40_000, 50_000), between(50_500, 60_000)]).estimate == 50_250
+  expect median_for([between(40_000, 50_000), between(50_501, 60_000)]).estimate is none
+}
+
+test "a gap doesn't matter unless the weight splits evenly across it" {
+  expect median_for([exactly(50_000), exactly(90_000), exactly(90_000)]).estimate == 90_000
+  expect median_for([exactly(50_000), between(50_000, 90_000), exactly(90_000)]).estimate
+    is not none
+}
+
 test "the limits are the middle floor and the middle ceiling" (quotes: Quotes) {
   ranges = ranges_of(quotes)
   floors = ranges.map(range => range.low else 0).sorted()
