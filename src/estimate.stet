@@ -17,6 +17,7 @@ const max_rounds = 1000
 pub type Estimate { pub readonly ranges: List<Range>, guide: Guide }
   claim every range in @ranges { sharing.covers(@guide.edges, range) }
   claim every range in @ranges { reaches(@guide.edges, range) }
+  claim ends_at_a_ceiling(@guide.edges, @ranges)
   claim @ranges.size * ad_weight <= Int.max_value()
 
 // The edges start no higher than the ad's floor, and end above its ceiling.
@@ -24,6 +25,12 @@ spec fn reaches(edges: [Edge], range: Range) -> Bool {
   edges.size >= 1
     and (if range.low is some(low) { edges[0] <= low } else { true })
     and (if range.high is some(high) { high < edges[edges.size - 1] } else { true })
+}
+
+// The last cell ends at a ceiling that some ad states. If none states one, there are no cells.
+spec fn ends_at_a_ceiling(edges: [Edge], ranges: [Range]) -> Bool {
+  edges.size == 1
+    or (edges.size > 1 and any range in ranges { range.high == edges[edges.size - 1] - 1 })
 }
 
 // The weight that the ads leave beyond some pay, with nothing to say how far.
@@ -50,6 +57,7 @@ pub fn Estimate.new(take ranges: List<Range>) -> Estimate {
 fn edges_for(ranges: [Range]) -> List<Edge> {
   claim every range in ranges { sharing.covers(result, range) }
   claim every range in ranges { reaches(result, range) }
+  claim ends_at_a_ceiling(result, ranges)
 
   lowest_floor = ranges.filter_map(range => range.low).min()
   highest_ceiling = ranges.filter_map(range => range.high).max()
@@ -98,6 +106,15 @@ pub fn Estimate.shape(self) -> Blur { blur_cells(@guide.edges, @guide.share_out(
 
 // Returns none if every ad has a ceiling.
 pub fn Estimate.upper_tail(self) -> Tail? {
+  claim (result is none) == every range in @ranges { range.high is not none }
+  claim if result is some(tail) { tail.weight > 0 }
+
+  // The tail starts at a figure that an ad states, and no ceiling is above that.
+  claim if result is some(tail) {
+    (any range in @ranges { range.low == tail.limit or range.high == tail.limit })
+      and every range in @ranges { (range.high else 0) <= tail.limit }
+  }
+
   open = @ranges.filter(range => range.high is none)
   lowest_open = try open.filter_map(range => range.low).min()
   highest_ceiling = @ranges.filter_map(range => range.high).max() else lowest_open
@@ -144,7 +161,8 @@ pub fn Estimate.weight_below(self, limit: Int) -> Bounds {
     <= ad_weight * @ranges.count(range => not (range.low is some(low) and low >= limit))
   claim result.least <= result.most
 
-  // No pay is so high that an ad with no ceiling is surely below it.
+  // No pay is so high that all of an ad with no ceiling is surely below it. This only promises one
+  // unit of its weight, which is a billionth. See `no_ceiling_is_invented` for the rest.
   claim result.least <= ad_weight * @ranges.size - @ranges.count(range => range.high is none)
 
   position = @guide.position(limit)
@@ -203,4 +221,26 @@ pub proof fn weight_is_definite(estimate: Estimate, limit: Edge) {
   require any range in estimate.ranges { range.low is some(low) and low <= limit }
   require any range in estimate.ranges { range.high is some(high) and limit <= high + 1 }
   claim estimate.surely_below(limit) == estimate.possibly_below(limit)
+}
+
+// Take any pay, `beyond`, that's above every ceiling that the ads state.
+pub proof fn no_ceiling_is_invented(estimate: Estimate, beyond: Edge, higher: Edge) {
+  spec ranges = estimate.ranges
+
+  require every range in ranges { (range.high else 0) < beyond }
+  require beyond <= higher
+
+  // The weight that's still open there stays open, however high the pay goes.
+  claim estimate.surely_below(higher) == estimate.surely_below(beyond)
+
+  // That includes the whole of each ad whose floor is that high.
+  claim estimate.surely_below(higher)
+    <= ad_weight * (ranges.size - ranges.count(range => range.low is some(low) and low >= beyond))
+
+  spec guide = estimate.guide
+  prove every range in ranges {
+    share_of(guide, range, higher).least == share_of(guide, range, beyond).least
+  }
+
+  weight_follows_ads(estimate, beyond)
 }

@@ -38,6 +38,24 @@ test "a floor's weight follows the ads above it, as in a Kaplan-Meier estimate" 
   expect estimate.percent_below(45_000) == 17
   expect (estimate.weight_below(90_000).least - 6 * ad_weight * 3 / 8).abs() < ad_weight / 1000
   expect estimate.upper_tail()?.limit == 120_000
+
+  // The blur spills from the highest ceiling into the tail, so more than that stays open.
+  expect (estimate.upper_tail()?.weight else 0) > 6 * ad_weight * 5 / 16
+}
+
+// README.md gives this example, to show how little of an ad with no ceiling may stay open.
+test "a floor that follows closed ranges can keep only millionths of its weight open" {
+  estimate = Estimate([between(60_000, 70_000), between(50_000, 200_000), at_least(50_000)])
+  expect estimate.upper_tail() is some(Tail { weight: 1500..=2500, limit: 200_000 })
+}
+
+test "the tails hold all the weight that the highest and the lowest pay leave in doubt" (
+  quotes: Quotes,
+) {
+  estimate = Estimate(ranges_of(quotes))
+  open = estimate.total_weight() - estimate.weight_below(pay.max_pay).least
+  expect (estimate.upper_tail()?.weight else 0) == open
+  expect (estimate.lower_tail()?.weight else 0) == estimate.weight_below(1).most
 }
 
 test "floors alone are all left in the tail, and so are ceilings alone" {

@@ -217,3 +217,18 @@ test "each arrow starts at the pay that its label gives" {
   expect Ruler(svg).puts(30_000.0, number(text_between(lower, "d=\"M", ",")))
   expect Ruler(svg).puts(90_000.0, number(text_between(upper, "d=\"M", ",")))
 }
+
+test "no offer is said to beat all of a role with an open ad, which has an arrow" (quotes: Quotes) {
+  svg = as_svg(comparison_of([ranges_of(quotes)], offer: pay.max_pay), "")
+  [row] = drawn_rows(svg) else panic("one row")
+  is_open = quotes.any(quote => quote is :floor(_))
+  standing = standing_beside(svg, row) else ""
+  expect if is_open {
+    standing.ends_with("% to 100%") and standing != "100% to 100%"
+  } else {
+    standing == "100%"
+  }
+
+  expect row.source.contains("% from ") == is_open
+  expect row.source.contains("% up to ") == quotes.any(quote => quote is :ceiling(_))
+}

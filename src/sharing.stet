@@ -68,10 +68,13 @@ pub fn Guide.share_out(self, ranges: [Range]) -> List<Int> {
     result[..at + 1].sum() == ranges.sum(range => @stretch(range).weight_before(@position(edge)))
   }
 
+  claim result[@edges.size] >= ranges.count(range => range.high is none)
+
   stretches = ranges.map(range => @stretch(range))
   var weights = List<Int>(), shared = 0
   for done, edge in @edges {
     invariant weights.size == done and weights.sum() == shared
+    invariant shared <= ranges.size * ad_weight - ranges.count(range => range.high is none)
     invariant every at in 0..done {
       weights[..at + 1].sum()
         == ranges.sum(range => @stretch(range).weight_before(@position(@edges[at])))
