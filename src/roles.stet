@@ -17,9 +17,29 @@ fn job_of(ad: Ad) -> Job {
   }
 }
 
+pub spec fn is_same_name(a: Text, b: Text) -> Bool { unicode.name_key(a) == unicode.name_key(b) }
+
+spec fn is_same_job(a: Ad, b: Ad) -> Bool {
+  is_same_name(a.role, b.role)
+    and is_same_name(a.employer, b.employer)
+    and is_same_name(a.location, b.location)
+    and a.range == b.range
+}
+
+// The ads that count: each one that names no employer, or is for a job that no earlier one is for.
+pub spec fn distinct_ads(postings: [Ad]) -> [Ad] {
+  last = postings.last() else return []
+  earlier = postings[..postings.size - 1]
+  is_reposting = not last.employer.is_empty() and any ad in earlier { is_same_job(ad, last) }
+  if is_reposting { distinct_ads(earlier) } else { distinct_ads(earlier) + [last] }
+}
+
 // Keeps the first posting of each job. Round ranges are common, so ads that name no employer can't
 // be told from different jobs, and are all kept.
 pub fn without_repostings(postings: [Ad]) -> List<Ad> {
+  claim result == distinct_ads(postings)
+  claim result.filter(ad => ad.employer.is_empty()) == postings.filter(ad => ad.employer.is_empty())
+
   // No job is lost, none is made up, and none counts twice.
   claim every ad in postings {
     any kept in result { job_of(kept) == job_of(ad) }
@@ -34,6 +54,13 @@ pub fn without_repostings(postings: [Ad]) -> List<Ad> {
 
   var seen = Set<Job>(), distinct = List<Ad>()
   for at, ad in postings {
+    invariant distinct == distinct_ads(postings[..at])
+    invariant distinct.filter(kept => kept.employer.is_empty())
+      == postings[..at].filter(done => done.employer.is_empty())
+    invariant every job in seen {
+      any done in postings[..at] { job_of(done) == job }
+    }
+
     invariant every job in seen {
       any kept in distinct { job_of(kept) == job }
     }
@@ -52,7 +79,14 @@ pub fn without_repostings(postings: [Ad]) -> List<Ad> {
       }
     }
 
+    invariant every done in postings[..at] { job_of(done) returns _ }
+
     is_new = seen.add(job_of(ad))
+    prove every done in postings[..at] { is_same_job(done, ad) == (job_of(done) == job_of(ad)) }
+    prove is_new == not any done in postings[..at] { is_same_job(done, ad) }
+    prove postings[..at + 1][..at] == postings[..at]
+    prove distinct_ads(postings[..at + 1])
+      == if is_new or ad.employer.is_empty() { distinct + [ad] } else { distinct }
     if is_new or ad.employer.is_empty() { distinct.push(ad) }
   }
 
