@@ -3,7 +3,7 @@ import ./ads { Listing }
 import ./estimate { Estimate }
 import ./median { Median, median_of }
 import ./pay { Pay, Schedule }
-import ./roles { Role }
+import ./roles { Role, distinct_ads, is_same_name, ranges_for }
 
 pub data Row { name: Text, estimate: Estimate, median: Median }
 
@@ -21,9 +21,43 @@ pub fn compare(listing: Listing, schedule: Schedule, offer: Pay?) -> Comparison 
     result.rows[at - 1].median.rank() >= result.rows[at].median.rank()
   }
 
+  // Each distinct ad is in its own role's row exactly once, and in no other.
+  spec counted = distinct_ads(listing.ads)
+  claim every ad in listing.ads {
+    any row in result.rows { is_same_name(ad.role, row.name) }
+  }
+
+  claim every later in 0..result.rows.size, earlier in 0..later {
+    not is_same_name(result.rows[earlier].name, result.rows[later].name)
+  }
+
+  claim every row in result.rows { row.estimate.ranges == ranges_for(counted, row.name) }
+  claim result.rows.sum(row => row.estimate.ranges.size) + result.repostings == listing.ads.size
+
+  // A row's median is that of its own ads, and the offer is passed on as it came.
+  claim every row in result.rows { row.median == median_of(row.estimate) }
+  claim result.offer == offer
+
   distinct = roles.without_repostings(listing.ads)
+  groups = roles.group(distinct)
+  unsorted = groups.map(role => row_for(role))
+  prove every at, role in groups {
+    unsorted[at].name == role.name and unsorted[at].estimate.ranges == role.ranges
+  }
+
+  prove every ad in distinct {
+    any row in unsorted { is_same_name(ad.role, row.name) }
+  }
+
+  prove every ad in listing.ads {
+    any row in unsorted { is_same_name(ad.role, row.name) }
+  }
+
+  prove unsorted.map(row => row.estimate.ranges.size) == groups.map(role => role.ranges.size)
+  prove unsorted.sum(row => row.estimate.ranges.size) == distinct.size
+  prove every row in unsorted { row.median == median_of(row.estimate) }
   Comparison {
-    rows: highest_first(roles.group(distinct).map(role => row_for(role))),
+    rows: highest_first(unsorted),
     offer,
     repostings: listing.ads.size - distinct.size,
     without_pay: listing.without_pay,
@@ -33,6 +67,9 @@ pub fn compare(listing: Listing, schedule: Schedule, offer: Pay?) -> Comparison 
 }
 
 fn row_for(role: Role) -> Row {
+  claim result.name == role.name and result.estimate.ranges == role.ranges
+  claim result.median == median_of(result.estimate)
+
   estimate = Estimate(role.ranges)
   Row { name: role.name, median: median_of(estimate), estimate }
 }

@@ -57,6 +57,87 @@ test "the table lists the roles from the highest median down" with scenarios {
   })
 }
 
+// Each case has a spelling, and a number that's the same for spellings of the same name.
+table Name | text: Str   | meaning: Int {
+  blank    | " "         | 0
+  plain    | "Old Mill"  | 1
+  shouted  | "OLD  MILL" | 1
+  other    | "Café"      | 2
+}
+
+// The first two are the same pay.
+table Wage | cells: Str        | yearly: Int {
+  hourly   | "25,25,hour"      | 52_000
+  salary   | "52k,52k,year"    | 52_000
+  higher   | "5000,5000,month" | 60_000
+  unstated | "0,,year"         | 0
+}
+
+type RoleName = Name where it != :blank
+data Posting { role: RoleName, employer: Name, location: Name, wage: Wage }
+type Postings = List<Posting> where it.size <= 12
+
+fn Posting.repeats(self, earlier: Posting) -> Bool {
+  @employer != :blank
+    and @role.meaning == earlier.role.meaning
+    and @employer.meaning == earlier.employer.meaning
+    and @location.meaning == earlier.location.meaning
+    and @wage.yearly == earlier.wage.yearly
+}
+
+test "every line of the file is counted once, for its role or as left out" (postings: Postings)
+    with scenarios {
+  var input = "role,employer,location,min,max,per\n", counted = List<Posting>()
+  for posting in postings {
+    input.add(
+      "{posting.role.text},{posting.employer.text},{posting.location.text},{posting.wage.cells}\n"
+    )
+    if posting.wage != :unstated and not counted.any(earlier => posting.repeats(earlier)) {
+      counted.push(posting)
+    }
+  }
+
+  unstated = postings.count(posting => posting.wage == :unstated)
+  repostings = postings.size - unstated - counted.size
+  by_role = counted.group_by(posting => posting.role.meaning).values()
+  with_tool(() => {
+    result = run_command("--table", input: input)
+    if counted.is_empty() {
+      expect result == refusal(1, "no ad gives any pay")
+      return
+    }
+
+    lines = result.stdout.lines().map(line => line.words().list().join(" "))
+    expect lines.size == by_role.size + 3
+    for own in by_role {
+      name = own[0].role.text.words().list().join(" ")
+      wages = own.map(posting => posting.wage.yearly).sorted()
+      (low, high) = (wages[(own.size - 1) / 2].with_commas(), wages[own.size / 2].with_commas())
+      median = if low == high { "{low} exactly {low}" } else { "undetermined {low} to {high}" }
+      expect lines.has("{name} {own.size} {median}")
+    }
+
+    expect result.stdout.contains(" from {counted.size} distinct ad")
+    expect result.stdout.contains("Left out: {repostings} reposting")
+    expect result.stdout.contains(" and {unstated} ad")
+  })
+}
+
+test "roles that tie keep the file's order, and one with no limits comes last" with scenarios {
+  input =
+    "{header}Any,,90k,,year\nAny,,,95k,year\nB,,5,5,year\nC,,5,,year\nA,,5,5,year\nTop,,6,6,year\n"
+  with_tool(() => {
+    expect run_command("--table", input: input).stdout.starts_with("""
+      Role  Ads        Median  The ads allow a median of
+      Top     1             6  exactly 6
+      B       1             5  exactly 5
+      C       1  undetermined  at least 5
+      A       1             5  exactly 5
+      Any     2  undetermined  any pay
+      """)
+  })
+}
+
 test "an offer is compared with each role, and never said to beat an open ad" with scenarios {
   with_tool(() => {
     expect run_command("ads.csv --table --offer 100/hour").stdout.starts_with("""

@@ -45,6 +45,10 @@ pub fn without_repostings(postings: [Ad]) -> List<Ad> {
     any kept in result { job_of(kept) == job_of(ad) }
   }
 
+  claim every ad in postings {
+    any kept in result { is_same_name(ad.role, kept.role) }
+  }
+
   claim every kept in result { postings.has(kept) }
   claim every later in 0..result.size, earlier in 0..later {
     if job_of(result[earlier]) returns first and job_of(result[later]) returns second {
@@ -93,10 +97,32 @@ pub fn without_repostings(postings: [Ad]) -> List<Ad> {
   distinct
 }
 
+// The pay of each ad for this role, in the ads' order.
+pub spec fn ranges_for(all_ads: [Ad], name: Text) -> [Range] {
+  all_ads.filter(ad => is_same_name(ad.role, name)).map(ad => ad.range)
+}
+
 // Each role is named as its first ad spells it.
 pub fn group(distinct: [Ad]) -> List<Role> {
+  // Every ad has one role, which holds its own ads and no others.
+  claim every ad in distinct {
+    any role in result { is_same_name(ad.role, role.name) }
+  }
+
+  claim every later in 0..result.size, earlier in 0..later {
+    not is_same_name(result[earlier].name, result[later].name)
+  }
+
+  claim every role in result { role.ranges == ranges_for(distinct, role.name) }
+  claim result.sum(role => role.ranges.size) == distinct.size
+
   var by_key = Map<Text, Role>()
-  for ad in distinct {
+  for at, ad in distinct {
+    invariant every key, role in by_key { key == unicode.name_key(role.name) }
+    invariant every done in distinct[..at] { by_key.has(unicode.name_key(done.role)) }
+    invariant every _, role in by_key { role.ranges == ranges_for(distinct[..at], role.name) }
+    invariant by_key.values().sum(role => role.ranges.size) == at
+
     edit role = by_key.get_or_insert(unicode.name_key(ad.role), Role { name: ad.role, ranges: [] })
     role.ranges.push(ad.range)
   }
