@@ -2,7 +2,7 @@
 import ./axis { Axis }
 import ./comparison { Comparison }
 import ./estimate { Estimate }
-import ./spacing { Outline, columns }
+import ./spacing { Outline, columns, is_peak }
 
 pub const column_width = axis.width / F64(columns - 1)
 
@@ -10,9 +10,40 @@ pub const column_width = axis.width / F64(columns - 1)
 const typical_height = 900.0
 
 // There's an outline and a baseline for each of the comparison's rows.
-pub data Layout { axis: Axis, outlines: List<Outline>, baselines: List<Int> }
+pub type Layout {
+  pub readonly axis: Axis,
+  pub readonly outlines: List<Outline>,
+  pub readonly baselines: List<Int>,
+}
+  claim @baselines.size == @outlines.size
+
+  // The ridges go down the page in order, and none hides the highest peak of one behind it.
+  claim every at in 1..@baselines.size { @baselines[at - 1] < @baselines[at] }
+  claim every back in 0..@outlines.size, column in 0..columns {
+    if is_peak(@outlines[back], column) { is_in_view(@outlines, @baselines, back, column) }
+  }
+
+// In this column, every ridge in front of `back` stays at least 8 pixels below it.
+spec fn is_in_view(outlines: [Outline], baselines: [Int], back: Int, column: Int) -> Bool {
+  if back < 0 or baselines.size != outlines.size or not (0 <= column < columns) { return false }
+  every front in back + 1..outlines.size {
+    baselines[front] - outlines[front][column] >= baselines[back] - outlines[back][column] + 80
+  }
+}
 
 pub fn lay_out(comparison: Comparison) -> Layout {
+  claim result.outlines.size == comparison.rows.size
+
+  // Every ridge is in view in the columns on both sides of the offer, where it's marked.
+  claim if comparison.offer is some(offer) {
+    if column_before(result.axis.x_of(offer)) returns column {
+      every back in 0..result.outlines.size {
+        is_in_view(result.outlines, result.baselines, back, column)
+          and is_in_view(result.outlines, result.baselines, back, column + 1)
+      }
+    }
+  }
+
   pay_axis = axis_for(comparison)
   densities = comparison.rows.map(row => density(row.estimate, pay_axis))
   scale = scale_for(densities)

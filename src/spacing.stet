@@ -18,7 +18,7 @@ pub const min_gap = 440
 pub const clearance = 80
 
 // A flat outline has no peak. If several columns tie for the highest, each of them is a peak.
-spec fn is_peak(outline: Outline, column: Int) -> Bool {
+pub spec fn is_peak(outline: Outline, column: Int) -> Bool {
   outline[column] > 0 and every other in 0..columns { outline[other] <= outline[column] }
 }
 
