@@ -232,3 +232,49 @@ test "no offer is said to beat all of a role with an open ad, which has an arrow
   expect row.source.contains("% from ") == is_open
   expect row.source.contains("% up to ") == quotes.any(quote => quote is :ceiling(_))
 }
+
+test "the medians and the offer are painted over the ridges, and all is on the page" (
+  roles: Roles,
+) {
+  svg = as_svg(comparison_of(roles.map(quotes => ranges_of(quotes)), offer: 85_000), "")
+  rows = drawn_rows(svg)
+  expect rows.all(row => not (row.source.cut_text("class='median'").1 else "").contains("<polygon"))
+  expect not (svg.cut_text("class=\"offer").1 else "").contains("<polygon")
+
+  lowest = rows[rows.size - 1].baseline
+  expect attributes(svg, "<line class=\"offer-line\"", "y2")[0] > lowest
+  expect rows.all(row => row.points.all(((_, y)) => row.baseline + y >= 0.0))
+
+  origin = text_between(svg, "<g transform=\"translate(", ")") else panic("the plot has an origin")
+  (left, top) = (number(origin.cut(' ').0), number(origin.cut(' ').1))
+  expect top + lowest + 24.0 < attributes(svg, "<svg", "height")[0]
+  expect attributes(svg, "<text class=\"offer\"", "x")
+    .all(x => left + x < attributes(svg, "<svg", "width")[0])
+}
+
+test "the axis has the same labels above and below" {
+  svg = as_svg(comparison_of([[between(30_000, 200_000)]]), "")
+  for tick in svg.split_text("<line class=\"grid\"").list()[1..] {
+    labels = tick.split_text("text-anchor=\"middle\">").list()[1..].map(rest => rest.cut('<').0)
+    expect labels.size == 2 and labels[0] == labels[1]
+    expect attributes(tick, "<text", "x")[0] == attributes(tick, "<text", "x")[1]
+  }
+}
+
+test "an undetermined median and a large tail stand out" {
+  slight = List.filled(20, exactly(50_000)) + [at_least(90_000)]
+  [open, closed] =
+    drawn_rows(as_svg(comparison_of([[at_least(70_000)], slight]), "")) else panic("two rows")
+  expect open.source.contains("class=\"undetermined\"") and open.source.contains("tail large")
+  expect closed.source.contains("class=\"determined\"") and closed.source.contains("tail slight")
+}
+
+test "a name is cut at 44 columns, and is whole in the ridge's title" {
+  var compared = comparison_of([[exactly(50_000)]])
+  name = "n".repeat(each(44, 45))
+  compared.rows[0].name = name
+  svg = as_svg(compared, "")
+  label = text_between(svg, "<tspan class=\"name\">", "<") else ""
+  expect label.char_count() == 44 and (label == name) == (name.size == 44)
+  expect svg.contains("<title>{name}</title>")
+}
