@@ -18,6 +18,11 @@ test "a zero is no limit, and an ad with no limits is counted and left out" {
   expect listing.without_pay == 2
 }
 
+test "a blank currency is taken to match" {
+  listing = read_rows("a,,1,2,year,\na,,1,2,year,eur\na,,1,2,year,\na,,1,2,year,EUR\n")
+  expect listing.ads.size == 4 and listing.currency == "EUR"
+}
+
 test "columns are found by name, and cells are tidied" {
   text = "\u{feff}Per, Max ,MIN,url,Location,Employer,Role\r\nyear,2,1,x, Oslo,\"A, B\",\"Line\n cook\"\r\n"
   range = Range { low: 1, high: 2 }

@@ -1,5 +1,5 @@
 // These tests run the real main on a simulated machine.
-import server/scenarios { CommandResult, read_file, run_command }
+import server/scenarios { CommandResult, read_file, run_command, write_file }
 
 const header = "role,employer,min,max,per\n"
 
@@ -39,6 +39,21 @@ test "mistakes in the ads exit with 1, and mistakes in the command with 2" with 
     expect run_command("x") == refusal(2, "\"x\": no such file or folder")
     expect run_command("ads.csv --hours 0").exit_code == 2
     expect run_command("ads.csv --weeks 54").exit_code == 2
+  })
+}
+
+test "ads that aren't in UTF-8 are refused" with scenarios {
+  with_tool(() => {
+    write_file("latin.csv", concat([header, "Caf", [0xe9], ",Inn,1,2,year\n"]))
+    expect run_command("latin.csv") == refusal(1, "the ads aren't in UTF-8")
+  })
+}
+
+test "the table names the currency, and passes on no control characters" with scenarios {
+  with_tool(() => {
+    input = "role,employer,min,max,per,currency\nCo\u{1b}ok,Inn,5,5,year,e\u{1b}ur\n"
+    report = run_command("--table", input: input).stdout
+    expect report.contains("Co\u{fffd}ok") and report.contains("Yearly pay in E\u{fffd}UR from")
   })
 }
 

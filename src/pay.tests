@@ -10,6 +10,11 @@ test "each period converts to a year of 52 weeks of 40 hours" {
   expect yearly(" 92.5K ", "annual") == 92_500
 }
 
+test "a period can be named by its adjective" {
+  expect ["hourly", "daily", "weekly", "monthly", "yearly"].map(word => yearly("1", word) else 0)
+    == [2080, 260, 52, 12, 1]
+}
+
 test "the schedule changes hourly, daily and weekly pay, and nothing else" {
   schedule = Schedule { hours: 37.5, weeks: 46 }
   expect yearly("20", "hour", schedule) == 34_500
@@ -30,6 +35,11 @@ test "yearly pay is rounded to a whole unit, and has to be in range" {
 test "a figure that could be misread is refused" {
   text = each("", "k", "42,50", "1234,567", "-5", "1e3", "$50", "5kk", "1.", "1.2.3", "80-90")
   expect read_amount(text) is none
+}
+
+test "an amount has at most four decimals" {
+  expect yearly("10.0005", "hour") == 20_801
+  expect read_amount("10.00005") is none
 }
 
 test "a whole figure reads back, with or without commas" (pay: Pay) {

@@ -62,11 +62,28 @@ pub fn basis_text(comparison: Comparison) -> Text {
 test "an estimate is rounded, but never to a figure that the ads rule out" {
   expect median_text(Median { estimate: 97_951, at_least: 1, at_most: 99_000 }) == "about 98,000"
   expect median_text(Median { estimate: 97_951, at_least: 1, at_most: 97_990 }) == "about 97,951"
+  expect median_text(Median { estimate: 97_949, at_least: 97_910, at_most: 99_000 })
+    == "about 97,949"
   expect median_text(Median { estimate: 97_951, at_least: 97_951, at_most: 97_951 }) == "97,951"
 }
 
 test "a median is called undetermined exactly when it has no estimate" (median: Median) {
   expect (median_text(median) == "undetermined") == (median.estimate is none)
+}
+
+expect limits_text(Median { estimate: none, at_least: none, at_most: 9000 }) == "at most 9,000"
+
+test "a range of percentages is rounded outward" {
+  estimate = Estimate([
+    pay.Range { low: 10, high: 10 },
+    pay.Range { low: 20, high: none },
+    pay.Range { low: 20, high: none },
+    pay.Range { low: 20, high: none },
+    pay.Range { low: 90, high: none },
+    pay.Range { low: 90, high: none },
+  ])
+
+  expect standing_text(estimate, 50) == "16% to 67%"
 }
 
 expect [0, 1, 5, 994, 999, 1000].map(part => percent_text(part, 1000))
