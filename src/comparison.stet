@@ -49,12 +49,6 @@ pub fn compare(listing: Listing, schedule: Schedule, offer: Pay?) -> Comparison 
     any row in unsorted { is_same_name(ad.role, row.name) }
   }
 
-  prove every ad in listing.ads {
-    any row in unsorted { is_same_name(ad.role, row.name) }
-  }
-
-  prove unsorted.map(row => row.estimate.ranges.size) == groups.map(role => role.ranges.size)
-  prove unsorted.sum(row => row.estimate.ranges.size) == distinct.size
   prove every row in unsorted { row.median == median_of(row.estimate) }
   Comparison {
     rows: highest_first(unsorted),

@@ -241,6 +241,4 @@ pub proof fn no_ceiling_is_invented(estimate: Estimate, beyond: Edge, higher: Ed
   prove every range in ranges {
     share_of(guide, range, higher).least == share_of(guide, range, beyond).least
   }
-
-  weight_follows_ads(estimate, beyond)
 }

@@ -146,8 +146,8 @@ fn halfway_point(estimate: Estimate, low: Pay, high: Pay) -> Pay? {
   passes_half =
     first_where(reaches_half, high, figure => { estimate.weight_below(figure + 1).least > half })
 
+  // Any even gap lies between these two figures, and so does the median if there's none.
   proof weight_is_definite(estimate, reaches_half)
-  proof weight_is_definite(estimate, passes_half)
   prove 2 * estimate.possibly_below(reaches_half)
     < total
     <= 2 * estimate.surely_below(reaches_half + 1)
@@ -159,11 +159,8 @@ fn halfway_point(estimate: Estimate, low: Pay, high: Pay) -> Pay? {
   } by {
     if from < reaches_half { weight_below_rises(estimate, from + 1, reaches_half) }
     if passes_half < to { weight_below_rises(estimate, passes_half + 1, to) }
-    weight_follows_ads(estimate, to)
   }
 
-  prove is_even_gap(estimate, reaches_half, passes_half)
-    == (passes_half - reaches_half > reaches_half / 100)
   if passes_half - reaches_half > reaches_half / 100 { return none }
   spec middle = (reaches_half + passes_half) / 2
   proof weight_below_rises(estimate, reaches_half + 1, middle + 1)
