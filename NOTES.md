@@ -1,7 +1,8 @@
 # Notes
 
 ## Open questions
-- **When is a median undetermined?** The spec doesn't say. Here it's when half or more of a role's ads have no ceiling, or half or more have no floor, or the weight splits evenly across a gap. That's stricter than a statistician's estimate, which would still name a figure.
+- **When is a median undetermined?** The spec doesn't say. Here it's when half or more of a role's ads have no ceiling, or half or more have no floor, or the weight splits evenly across a gap. That's stricter than a statistician's estimate, which would still name a figure. The split has to be exact, though. Ads for exactly 50k, exactly 100k, and 50k to 100k get "about 62,100", although under 2% of the weight lies between 58k and 86k. Should a nearly even split count too?
+- **How much of an ad with no ceiling should stay open?** Here it follows the role's other ads, so all but millionths of it can end up below their highest ceiling. Rule 3 is read as "never all of it". Keeping a set part open would mean inventing that part.
 - **Where does an undetermined median go in the order?** Here, by its limits, and last if it has none.
 - **Is an ad that comes back with different pay a reposting?** Here it isn't, since it may be another level of the same job.
 
