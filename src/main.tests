@@ -199,3 +199,10 @@ test "the picture is printed or saved, but never over the ads" with scenarios {
     expect run_command("ads.csv -o missing/pay.svg").exit_code == 3
   })
 }
+
+test "ads that come on standard input aren't overwritten either" with scenarios {
+  with_tool(() => {
+    expect run_command("-o ads.csv", input: sample) == refusal(2, "--out would overwrite the ads")
+    expect read_file("ads.csv") == sample
+  })
+}

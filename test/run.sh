@@ -25,6 +25,10 @@ expect_text out 'exactly 41,600'
 expect_exit 0 "$PROGRAM" --offer 45k --out pay.svg < ads.csv
 expect_text pay.svg 'Your offer: 45,000'
 
+expect_exit 2 "$PROGRAM" --out ads.csv < ads.csv
+cat ads.csv | expect_exit 2 "$PROGRAM" --out ads.csv
+expect_text ads.csv 'Cook,Inn'
+
 printf 'Cook,Inn,30,20,hour\n' >> ads.csv
 expect_exit 1 "$PROGRAM" ads.csv --out pay.svg
 expect_text err 'line 3: min is above max'
