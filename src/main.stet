@@ -64,6 +64,11 @@ fn run(options: Options) {
     if options.offer is some(text) { offer == asked.read_offer(text) } else { offer is none }
   }
 
+  // However the ads came, no file is saved to before it's been checked against them.
+  claim before io.save_or_print(path, _) {
+    if path is some(target) { refuse_to_overwrite(out: target) returned _ }
+  }
+
   schedule = pay.Schedule { hours: options.hours, weeks: options.weeks }
   offer = options.offer.map(text => read_offer(text, schedule))
   (file, out) = (options.file?.path(), options.out?.path())

@@ -206,3 +206,19 @@ test "ads that come on standard input aren't overwritten either" with scenarios 
     expect read_file("ads.csv") == sample
   })
 }
+
+test "however the ads come, any file can be saved to but one that holds them" with scenarios {
+  source = each("ads.csv", "-", "")
+  format = each("", "--table")
+  had = each(sample, sample.replace("Cook", "Chef"), header, "")
+  with_tool(() => {
+    write_file("out", had)
+    result = run_command("{source} {format} -o out", input: sample)
+    if had == sample {
+      expect result == refusal(2, "--out would overwrite the ads") and read_file("out") == sample
+    } else {
+      expect result == CommandResult {}
+      expect read_file("out") == run_command("ads.csv {format}").stdout
+    }
+  })
+}
