@@ -27,4 +27,4 @@
 - An estimated median is shown to three digits, unless that would put it outside its limits.
 - An offer beats only pay that's strictly lower.
 - The sharing stops after 1,000 rounds even if it hasn't settled.
-- `--out` may not name the file of ads.
+- `--out` may not name the file of ads, or a file that holds exactly what was read, as it does after `< ads.csv` or `cat ads.csv |`.

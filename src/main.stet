@@ -27,8 +27,7 @@ Options is cli.Cli {
 // The ways that a run can fail. Each one holds the message for the user.
 type Failure = invalid_ads(Text) | cannot_start(Text) | write_failed(Text)
 
-fn read_listing(file: Path?, schedule: pay.Schedule) -> ads.Listing {
-  bytes = io.reader_or_stdin(file).read_all() catch e { fail Failure.cannot_start("{e}") }
+fn read_listing(bytes: [u8], schedule: pay.Schedule) -> ads.Listing {
   text = bytes.utf8() else fail Failure.invalid_ads("the ads aren't in UTF-8")
   listing = ads.read(text, schedule) catch e {
     fail Failure.invalid_ads(match e {
@@ -47,9 +46,19 @@ fn read_offer(text: Str, schedule: pay.Schedule) -> pay.Pay {
   offer
 }
 
-fn refuse_to_overwrite(file: Path, out: Path) {
-  is_same = io.is_same_file(file, out) catch e { fail Failure.write_failed("{e}") }
-  if is_same { fail Failure.cannot_start("--out would overwrite the ads") }
+// Standard input has no name, and may be a pipe, so `out` is also compared with what was read.
+fn refuse_to_overwrite(file: Path?, bytes: [u8], out: Path) {
+  has_ads = (file is some(input) and io.is_same_file(input, out) or holds(out, bytes)) catch e {
+    fail Failure.write_failed("{e}")
+  }
+
+  if has_ads { fail Failure.cannot_start("--out would overwrite the ads") }
+}
+
+// Only a regular file is read, since `path` may be a pipe or a terminal.
+fn holds(path: Path, bytes: [u8]) -> Bool {
+  stat = io.stat(path) else return false
+  stat.kind == :file and stat.size == bytes.size and io.read(path) == bytes
 }
 
 fn run(options: Options) {
@@ -72,8 +81,9 @@ fn run(options: Options) {
   schedule = pay.Schedule { hours: options.hours, weeks: options.weeks }
   offer = options.offer.map(text => read_offer(text, schedule))
   (file, out) = (options.file?.path(), options.out?.path())
-  listing = read_listing(file, schedule)
-  if file is some(input) and out is some(target) { refuse_to_overwrite(input, target) }
+  bytes = io.reader_or_stdin(file).read_all() catch e { fail Failure.cannot_start("{e}") }
+  listing = read_listing(bytes, schedule)
+  if out is some(target) { refuse_to_overwrite(file, bytes, target) }
 
   compared = comparison.compare(listing, schedule, offer)
   output = if options.table {
