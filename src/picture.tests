@@ -278,3 +278,10 @@ test "a name is cut at 44 columns, and is whole in the ridge's title" {
   expect label.char_count() == 44 and (label == name) == (name.size == 44)
   expect svg.contains("<title>{name}</title>")
 }
+
+test "an ad with no floor keeps a tail, however little of it the other ads leave there" {
+  ranges: List<Range> = [between(30_000, 180_000), at_most(190_000), between(80_000, 190_000)]
+  svg = as_svg(comparison_of([ranges], offer: 20_000), "")
+  expect svg.contains(">&lt;1% up to 30,000<")
+  expect standing_beside(svg, drawn_rows(svg)[0]) == "0% to 1%"
+}
