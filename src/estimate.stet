@@ -126,6 +126,15 @@ pub fn Estimate.upper_tail(self) -> Tail? {
 
 // Returns none if every ad has a floor.
 pub fn Estimate.lower_tail(self) -> Tail? {
+  claim (result is none) == every range in @ranges { range.low is not none }
+  claim if result is some(tail) { tail.weight > 0 }
+
+  // The tail ends at a figure that an ad states, and no floor is below that.
+  claim if result is some(tail) {
+    (any range in @ranges { range.low == tail.limit or range.high == tail.limit })
+      and every range in @ranges { (range.low else pay.max_pay) >= tail.limit }
+  }
+
   open = @ranges.filter(range => range.low is none)
   highest_open = try open.filter_map(range => range.high).max()
   lowest_floor = @ranges.filter_map(range => range.low).min() else highest_open
@@ -164,6 +173,9 @@ pub fn Estimate.weight_below(self, limit: Int) -> Bounds {
   // No pay is so high that all of an ad with no ceiling is surely below it. This only promises one
   // unit of its weight, which is a billionth. See `no_ceiling_is_invented` for the rest.
   claim result.least <= ad_weight * @ranges.size - @ranges.count(range => range.high is none)
+
+  // Nor is any pay so low that all of an ad with no floor is surely above it.
+  claim result.most >= @ranges.count(range => range.low is none)
 
   position = @guide.position(limit)
   var least = 0, most = 0
