@@ -9,7 +9,7 @@
 ## Rules that must always hold
 1. Every distinct ad counts the same, however wide its range, and only toward pay that it allows.
 2. An ad that's posted again counts once, and no other ad is lost.
-3. An ad with no upper limit is never given one.
+3. An ad with no upper limit is never given one, and nor is an ad with no lower limit.
 4. A median that the ads don't determine is labeled that way, and never shown as an estimate.
 5. The ridges are in order of median, and no ridge hides another's highest peak.
 6. My offer is converted as the ads are, and is marked at the same pay on every ridge.

@@ -53,10 +53,15 @@ pub fn Guide.stretch(self, range: Range) -> Stretch {
 pub fn Stretch.weight_before(self, position: Int) -> Int {
   claim 0 <= result <= ad_weight
   claim if position < @end { result < ad_weight }
+  claim if @start == 0 and position > 0 { result > 0 }
 
   if position <= @start { return 0 }
   if position >= @end { return ad_weight }
-  ad_weight.mul_div(position - @start, @end - @start, :floor) else never
+  weight = ad_weight.mul_div(position - @start, @end - @start, :floor) else never
+
+  // Rounding down always leaves an ad with no ceiling something above. It mustn't leave one with no
+  // floor nothing below.
+  if @start == 0 { max(weight, 1) } else { weight }
 }
 
 // Shares out every ad. Returns the weight below the first edge, the weight in each cell, and the
