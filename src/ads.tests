@@ -58,3 +58,8 @@ test "damaged input is read or refused, and never panics" (position: u16, new_by
   if new_byte is some(byte) { input[index] = byte } else { input.truncate(index) }
   _ = read(input.utf8_lossy(), Schedule {}) catch _ { return }
 }
+
+test "columns that aren't used may share a name" {
+  listing = read("id,role,employer,id,min,max,per\n1,a,b,2,5,6,year\n", Schedule {})
+  expect listing.ads.map(ad => ad.range) == [Range { low: 5, high: 6 }]
+}
