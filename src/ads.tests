@@ -63,3 +63,30 @@ test "columns that aren't used may share a name" {
   listing = read("id,role,employer,id,min,max,per\n1,a,b,2,5,6,year\n", Schedule {})
   expect listing.ads.map(ad => ad.range) == [Range { low: 5, high: 6 }]
 }
+
+type Place = Int where 0 <= it <= 7
+type OtherHeading = Int where 0 <= it <= 4
+
+test "other columns change nothing, wherever they are" (others: List<(Place, OtherHeading)>) {
+  var headings: List<Text> = ["role", "employer", "location", "min", "max", "per", "currency"]
+  var cells: List<Text> = ["Cook", "Inn", "Oslo", "5", "6", "year", "NOK"]
+  for (place, other) in others {
+    headings.insert(place, ["id", "ID", "", " ", "max hours"][other])
+    cells.insert(place, "9")
+  }
+
+  ad = Ad { role: "Cook", employer: "Inn", location: "Oslo", range: Range { low: 5, high: 6 } }
+  expect read("{headings.join(",")}\n{cells.join(",")}\n", Schedule {})
+    == Listing { ads: [ad], currency: "NOK" }
+}
+
+test "a column that's used may not be repeated" {
+  name = each("role", "employer", "location", "min", "max", "per", "currency")
+  text = "role,employer,location,min,max,per,currency,{name.upper_ascii()}\na,b,c,5,6,year,d,5\n"
+  expect read(text, Schedule {}) fails csv.ParseError { line: 1, kind: :duplicate_column }
+}
+
+test "a row has to have a cell for each column" {
+  row = each("a,x,1,2,year", "a,x,1,2,year,,", "a,x,1,000,2,year,usd")
+  expect read_rows("{row}\n") fails csv.ParseError { line: 2, kind: :wrong_cell_count }
+}
