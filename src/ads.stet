@@ -34,24 +34,49 @@ pub fn Problem.message(self) -> Text {
   }
 }
 
-pub fn read(text: Str, schedule: Schedule) -> Listing {
-  var reader = csv.named_reader(text, ',')
-  reader.rename_columns(name => name.trim().lower_ascii())
-  for name in ["role", "employer", "min", "max", "per"] {
-    if not reader.names.has(name) { fail Invalid { line: 1, problem: :missing_column(name) } }
-  }
+const required_columns: List<Text> = ["role", "employer", "min", "max", "per"]
+const optional_columns: List<Text> = ["location", "currency"]
 
+data Row { headings: [Text], cells: [Text] }
+
+pub fn read(text: Str, schedule: Schedule) -> Listing {
+  var reader = csv.reader(text, ',')
+  headings = read_headings(edit reader)
   var listing = Listing {}
   while reader.next() {
+    if reader.row.size != headings.size {
+      fail csv.ParseError { line: reader.line, kind: :wrong_cell_count }
+    }
+
     // Spreadsheets export their empty rows as a line of commas.
     if reader.row.all(text_in_cell => text_in_cell.is_blank()) { continue }
-    listing.add_row(reader, schedule) catch problem { fail Invalid { line: reader.line, problem } }
+    row = Row { headings, cells: reader.row }
+    listing.add_row(row, schedule) catch problem { fail Invalid { line: reader.line, problem } }
   }
 
   listing
 }
 
-fn Listing.add_row(edit self, row: csv.Reader, schedule: Schedule) {
+// Columns that aren't used may share a name, which `csv.named_reader` would refuse.
+fn read_headings(edit reader: csv.Reader) -> List<Text> {
+  _ = reader.next()
+  headings = reader.row.map(heading => heading.trim().lower_ascii())
+  for name in required_columns + optional_columns {
+    if headings.count(heading => heading == name) > 1 {
+      fail csv.ParseError { line: reader.line, kind: :duplicate_column }
+    }
+  }
+
+  for name in required_columns {
+    if not headings.has(name) {
+      fail Invalid { line: reader.line, problem: :missing_column(name) }
+    }
+  }
+
+  headings
+}
+
+fn Listing.add_row(edit self, row: Row, schedule: Schedule) {
   role = cell(row, "role")
   if role.is_empty() { fail Problem.no_role }
 
@@ -75,10 +100,13 @@ fn Listing.note_currency(edit self, currency: Str) {
 }
 
 // Returns the cell on one line with single spaces. An optional column that's missing is blank.
-fn cell(row: csv.Reader, column: Str) -> Text { unicode.words(row.get(column) else "").join(" ") }
+fn cell(row: Row, column: Str) -> Text {
+  at = row.headings.find(column) else return ""
+  unicode.words(row.cells[at]).join(" ")
+}
 
 // Returns none for a blank, and for the 0 that job boards export in place of one.
-fn read_limit(row: csv.Reader, column: Str, schedule: Schedule) -> Pay? {
+fn read_limit(row: Row, column: Str, schedule: Schedule) -> Pay? {
   text = cell(row, column)
   if text.is_empty() { return none }
   amount = pay.read_amount(text) else fail Problem.not_an_amount(text)
