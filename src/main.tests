@@ -222,3 +222,25 @@ test "however the ads come, any file can be saved to but one that holds them" wi
     }
   })
 }
+
+test "an employer that's only a zero-width space is blank" with scenarios {
+  with_tool(() => {
+    input = "{header}Cook,\u{200b},5,5,year\nCook,\u{200b},5,5,year\n"
+    expect run_command("--table", input: input).stdout.contains(" from 2 distinct ads")
+  })
+}
+
+test "a zero-width space doesn't make a reposting into another role" with scenarios {
+  with_tool(() => {
+    input = "{header}Cook,Inn,5,5,year\nCook\u{200b},Inn,5,5,year\n"
+    expect run_command("--table", input: input).stdout.contains(" from 1 distinct ad,")
+  })
+}
+
+test "a no-break space in a heading doesn't let two currencies through" with scenarios {
+  with_tool(() => {
+    input = "role,employer,min,max,per,currency\u{a0}\na,,5,5,year,USD\na,,700,700,year,JPY\n"
+    expect run_command("", input: input)
+      == refusal(1, "line 3: this ad is in JPY, but earlier ones are in USD")
+  })
+}
