@@ -244,3 +244,50 @@ test "a no-break space in a heading doesn't let two currencies through" with sce
       == refusal(1, "line 3: this ad is in JPY, but earlier ones are in USD")
   })
 }
+
+// Has a reposting, two like ads with no employer, two locations, an empty row and an ad with no
+// pay.
+const full_sample = """
+  role,employer,location,min,max,per,currency
+  Line cook,Inn,Oslo,20,,hour,NOK
+  Line cook,Inn,Oslo,20,,hour,NOK
+  Line cook,Inn,Bergen,20,,hour,NOK
+  Nurse,,,80k,100k,year,
+  Nurse,,,80k,100k,year,NOK
+  ,,,,,,
+  Nurse,Hope,,,,,
+  """
+
+// A zero-width space, a soft hyphen, a left-to-right mark, a word joiner and a byte-order mark.
+const unseen_marks: List<Text> = ["\u{200b}", "\u{ad}", "\u{200e}", "\u{2060}", "\u{feff}"]
+
+type MarkIndex = Int where 0 <= it < 5
+type Stray = inside(at: u8, mark: MarkIndex) | padding(cell: u8)
+
+test "characters that can't be seen change nothing, wherever they are" (strays: List<Stray>)
+    with scenarios {
+  var input = full_sample.char_list().map(char => "{char}")
+  cell_ends = List.filled_by(input.size, at => at).filter(at => input[at] is "," | "\n")
+  for stray in strays {
+    match stray {
+      :inside(at, mark) => input[Int(at) % input.size].insert(0, unseen_marks[mark])
+      :padding(cell) => input[cell_ends[Int(cell) % cell_ends.size]].insert(0, "\u{a0}")
+    }
+  }
+
+  with_tool(() => {
+    // A role is shown as it's spelled, and a mark may count toward its column's width.
+    var report = run_command("--table", input: input.join("")).stdout
+    for mark in unseen_marks { report = report.replace(mark, "") }
+    expected = run_command("--table", input: full_sample).stdout
+    expect expected.contains(" in NOK from 4 distinct ads")
+    expect report.words().list() == expected.words().list()
+  })
+}
+
+test "a role keeps the unseen characters that its spelling needs" with scenarios {
+  programmer = "برنامه\u{200c}نویس"
+  with_tool(() => {
+    expect run_command("", input: "{header}{programmer},,5,5,year\n").stdout.contains(programmer)
+  })
+}
