@@ -20,6 +20,7 @@
 - An amount has no currency sign and at most four decimals. Commas may only mark thousands, and `k` means a thousand.
 - Yearly pay is rounded to a whole unit, and has to be from 1 to a trillion, which keeps the arithmetic exact.
 - `per` can also be hourly, daily, weekly, monthly, yearly or annual. Only hourly pay depends on `--hours`, and monthly and yearly pay don't depend on `--weeks`.
+- Characters that can't be seen, such as zero-width spaces, are ignored in headings and cells.
 - Names match whatever their case and spacing. A role is shown as its first ad spells it, and the picture cuts it at 44 columns.
 - An ad with a blank employer is never a reposting.
 - An even split leaves the median undetermined only if the gap is more than 1% wide. Otherwise it's the gap's middle.

@@ -2,6 +2,7 @@
 import csv
 import unicode
 import ./pay { Pay, Period, Range, Schedule }
+import ./spelling
 
 pub data Ad { role: Text, employer: Text, location: Text, range: Range }
 
@@ -49,7 +50,7 @@ pub fn read(text: Str, schedule: Schedule) -> Listing {
     }
 
     // Spreadsheets export their empty rows as a line of commas.
-    if reader.row.all(text_in_cell => text_in_cell.is_blank()) { continue }
+    if reader.row.all(text_in_cell => spelling.visible(text_in_cell).is_empty()) { continue }
     row = Row { headings, cells: reader.row }
     listing.add_row(row, schedule) catch problem { fail Invalid { line: reader.line, problem } }
   }
@@ -60,7 +61,7 @@ pub fn read(text: Str, schedule: Schedule) -> Listing {
 // Columns that aren't used may share a name, which `csv.named_reader` would refuse.
 fn read_headings(edit reader: csv.Reader) -> List<Text> {
   _ = reader.next()
-  headings = reader.row.map(heading => heading.trim().lower_ascii())
+  headings = reader.row.map(heading => spelling.visible(heading).lower_ascii())
   for name in required_columns + optional_columns {
     if headings.count(heading => heading == name) > 1 {
       fail csv.ParseError { line: reader.line, kind: :duplicate_column }
@@ -77,8 +78,10 @@ fn read_headings(edit reader: csv.Reader) -> List<Text> {
 }
 
 fn Listing.add_row(edit self, row: Row, schedule: Schedule) {
-  role = cell(row, "role")
-  if role.is_empty() { fail Problem.no_role }
+  if cell(row, "role").is_empty() { fail Problem.no_role }
+
+  // The role is shown, and some scripts need unseen joiners to be spelled right.
+  role = spelling.single_spaced(as_written(row, "role"))
 
   low = read_limit(row, "min", schedule)
   high = read_limit(row, "max", schedule)
@@ -99,11 +102,10 @@ fn Listing.note_currency(edit self, currency: Str) {
   @currency = currency
 }
 
-// Returns the cell on one line with single spaces. An optional column that's missing is blank.
-fn cell(row: Row, column: Str) -> Text {
-  at = row.headings.find(column) else return ""
-  unicode.words(row.cells[at]).join(" ")
-}
+fn cell(row: Row, column: Str) -> Text { spelling.visible(as_written(row, column)) }
+
+// An optional column that's missing is blank.
+fn as_written(row: Row, column: Str) -> Str { row.cells[row.headings.find(column) else return ""] }
 
 // Returns none for a blank, and for the 0 that job boards export in place of one.
 fn read_limit(row: Row, column: Str, schedule: Schedule) -> Pay? {

@@ -1,7 +1,7 @@
 // Removes repostings, and groups the ads that are left by role.
-import unicode
 import ./ads { Ad }
 import ./pay { Range }
+import ./spelling { name_key }
 
 pub data Role { name: Text, ranges: List<Range> }
 
@@ -10,14 +10,14 @@ data Job { role: Text, employer: Text, location: Text, range: Range }
 
 fn job_of(ad: Ad) -> Job {
   Job {
-    role: unicode.name_key(ad.role),
-    employer: unicode.name_key(ad.employer),
-    location: unicode.name_key(ad.location),
+    role: name_key(ad.role),
+    employer: name_key(ad.employer),
+    location: name_key(ad.location),
     range: ad.range,
   }
 }
 
-pub spec fn is_same_name(a: Text, b: Text) -> Bool { unicode.name_key(a) == unicode.name_key(b) }
+pub spec fn is_same_name(a: Text, b: Text) -> Bool { name_key(a) == name_key(b) }
 
 spec fn is_same_job(a: Ad, b: Ad) -> Bool {
   is_same_name(a.role, b.role)
@@ -118,12 +118,12 @@ pub fn group(distinct: [Ad]) -> List<Role> {
 
   var by_key = Map<Text, Role>()
   for at, ad in distinct {
-    invariant every key, role in by_key { key == unicode.name_key(role.name) }
-    invariant every done in distinct[..at] { by_key.has(unicode.name_key(done.role)) }
+    invariant every key, role in by_key { key == name_key(role.name) }
+    invariant every done in distinct[..at] { by_key.has(name_key(done.role)) }
     invariant every _, role in by_key { role.ranges == ranges_for(distinct[..at], role.name) }
     invariant by_key.values().sum(role => role.ranges.size) == at
 
-    edit role = by_key.get_or_insert(unicode.name_key(ad.role), Role { name: ad.role, ranges: [] })
+    edit role = by_key.get_or_insert(name_key(ad.role), Role { name: ad.role, ranges: [] })
     role.ranges.push(ad.range)
   }
 
