@@ -285,3 +285,22 @@ test "an ad with no floor keeps a tail, however little of it the other ads leave
   expect svg.contains(">&lt;1% up to 30,000<")
   expect standing_beside(svg, drawn_rows(svg)[0]) == "0% to 1%"
 }
+
+// Ordinary text in a bold sans-serif font is about this wide.
+fn text_width(text: Str, font_size: F64) -> F64 { 0.55 * font_size * F64(text.char_count()) }
+
+test "a long label on an arrow stays out of the plot, where a ridge would cover it" {
+  ranges: List<Range> = [between(390_000_000, 400_000_000), at_least(390_000_000)]
+  svg = as_svg(comparison_of([ranges, [exactly(50_000_000)]]), "")
+  label = "43% from 400,000,000"
+  expect svg.contains(">{label}<")
+  expect attributes(svg, "<text class=\"small large\"", "x")[0] - text_width(label, 11.0)
+    >= axis.width
+}
+
+test "a long title isn't cut off" {
+  title =
+    "What the job ads for warehouse, software and hospital roles paid in Greater Jakarta in 2026"
+  svg = as_svg(comparison_of([[exactly(50_000)]]), title)
+  expect margin + text_width(title, 24.0) <= attributes(svg, "<svg", "width")[0]
+}
