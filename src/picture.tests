@@ -304,3 +304,39 @@ test "a long title isn't cut off" {
   svg = as_svg(comparison_of([[exactly(50_000)]]), title)
   expect margin + text_width(title, 24.0) <= attributes(svg, "<svg", "width")[0]
 }
+
+type Magnitude = Int where 0 <= it <= 6
+
+test "every arrow's label and the title have room, however long they are" (
+  roles: Roles,
+  magnitude: Magnitude,
+  title_size: u8,
+) {
+  factor = Int(10).pow(magnitude)
+  scaled = roles.map(quotes => ranges_of(quotes).map(range => {
+    Range { low: range.low.map(low => low * factor), high: range.high.map(high => high * factor) }
+  }))
+
+  title = "n".repeat(title_size)
+  svg = as_svg(comparison_of(scaled, offer: 85_000 * factor), title)
+  page_width = attributes(svg, "<svg", "width")[0]
+  left = number(text_between(svg, "<g transform=\"translate(", " "))
+  expect margin + text_width(title, 24.0) <= page_width
+
+  // A label lies between the plot and the role's swatch on the left, or its standing on the right.
+  for row in drawn_rows(svg) {
+    swatch_end = attributes(row.source, "<rect", "x")[0] + 7.0
+    standing_end = attributes(svg, "<text class=\"offer\"", "x")[1]
+    standing_start = standing_end - text_width(standing_beside(svg, row) else "", 13.0)
+    expect left + standing_end < page_width
+    for element in row.source.split_text("<text class=\"small").list()[1..] {
+      x = number(text_between(element, "x=\"", "\""))
+      label = (text_between(element, ">", "<") else "").replace("&lt;", "<").replace("&gt;", ">")
+      expect if label.contains("up to") {
+        swatch_end < x and x + text_width(label, 11.0) <= 0.0
+      } else {
+        axis.width <= x - text_width(label, 11.0) and x < standing_start
+      }
+    }
+  }
+}
