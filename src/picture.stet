@@ -15,9 +15,11 @@ const margin = 32.0
 const header_height = 124.0
 const footer_height = 96.0
 
-// The space on each side of the plot, which the tails' arrows run into.
-const gutter = 108.0
-const arrow_overhang = gutter - 24.0
+// An arrow runs at least this far past the axis.
+const min_overhang = 84
+
+// The space that's kept clear beyond an arrow's tip.
+const tip_clearance = 24.0
 
 // The column that says how much of each role the offer beats.
 const standing_width = 84.0
@@ -28,13 +30,14 @@ const max_name_columns = 44
 pub fn as_svg(comparison: Comparison, title: Str) -> Text {
   plan = layout.lay_out(comparison)
   bottom = baseline_of(plan, comparison.rows.size - 1)
+  gutter = gutter_width(comparison.rows)
   left = margin + label_width(comparison.rows) + gutter
   right = gutter + margin + if comparison.offer is none { 0.0 } else { standing_width }
-  width = px(left + axis.width + right)
+  width = px(max(left + axis.width + right, margin + title_width(title) + margin))
   height = px(header_height + bottom + footer_height)
-  rows = List.filled_by(comparison.rows.size, at => draw_row(comparison.rows[at], plan, at))
+  rows = List.filled_by(comparison.rows.size, at => draw_row(comparison.rows[at], plan, at, gutter))
   offer: Html = if comparison.offer is some(figure) {
-    draw_offer(figure, comparison.rows, plan)
+    draw_offer(figure, comparison.rows, plan, gutter)
   } else {
     ""
   }
@@ -73,16 +76,16 @@ fn draw_axis(pay_axis: Axis, bottom: F64) -> List<Html> {
 }
 
 // A row's own y is 0 on its baseline.
-fn draw_row(row: Row, plan: Layout, at: Int) -> Html {
+fn draw_row(row: Row, plan: Layout, at: Int, gutter: F64) -> Html {
   outline = plan.outlines[at]
   color = color_for(row, at, plan.outlines.size)
   """
     <g class="row" transform="translate(0 {px(baseline_of(plan, at))})"><title>{row.name}</title>
     <line class="baseline" x2="{axis.width}"/>
-    {draw_tails(row.estimate, plan.axis)}
+    {arrows_for(row.estimate).map(arrow => draw_arrow(arrow, plan.axis, gutter))}
     {draw_ridge(outline, color)}
     {draw_median(row, outline, plan.axis)}
-    {draw_label(row, color)}</g>
+    {draw_label(row, color, gutter)}</g>
 
     """
 }
@@ -111,34 +114,41 @@ fn draw_median(row: Row, outline: Outline, pay_axis: Axis) -> Html {
 }
 
 // A tail is an arrow that leaves the axis, since it has no last value to be drawn at.
-fn draw_tails(estimate: Estimate, pay_axis: Axis) -> List<Html> {
-  var parts = List<Html>()
-  total = estimate.total_weight()
-  if estimate.lower_tail() is some(tail) { parts.push(draw_tail(tail, :lower, total, pay_axis)) }
-  if estimate.upper_tail() is some(tail) { parts.push(draw_tail(tail, :upper, total, pay_axis)) }
-  parts
+data Arrow { side: Side, tail: Tail, total_weight: Int }
+
+table Side | axis_end: F64 | direction: F64 | anchor: Str | relation: Str {
+  lower    | 0.0           | -1.0           | "start"     | "up to"
+  upper    | axis.width    | 1.0            | "end"       | "from"
 }
 
-table Side | tip: F64                    | barb: F64 | anchor: Str | relation: Str {
-  lower    | -arrow_overhang             | 6.0       | "start"     | "up to"
-  upper    | axis.width + arrow_overhang | -6.0      | "end"       | "from"
+fn arrows_for(estimate: Estimate) -> List<Arrow> {
+  var arrows = List<Arrow>()
+  total_weight = estimate.total_weight()
+  if estimate.lower_tail() is some(tail) { arrows.push(Arrow { side: :lower, tail, total_weight }) }
+  if estimate.upper_tail() is some(tail) { arrows.push(Arrow { side: :upper, tail, total_weight }) }
+  arrows
 }
 
-fn draw_tail(tail: Tail, side: Side, total_weight: Int, pay_axis: Axis) -> Html {
-  (start, tip, back) = (px(pay_axis.x_of(tail.limit)), px(side.tip), px(side.tip + side.barb))
-  label =
-    "{wording.percent_text(tail.weight, total_weight)} {side.relation} {tail.limit.with_commas()}"
+fn Arrow.label(self) -> Text {
+  percent = wording.percent_text(@tail.weight, @total_weight)
+  "{percent} {@side.relation} {@tail.limit.with_commas()}"
+}
+
+fn draw_arrow(arrow: Arrow, pay_axis: Axis, gutter: F64) -> Html {
+  Arrow { side, tail, total_weight } = arrow
+  tip_x = side.axis_end + side.direction * (gutter - tip_clearance)
+  (start, tip, back) = (px(pay_axis.x_of(tail.limit)), px(tip_x), px(tip_x - side.direction * 6.0))
 
   // Most roles have some open ad, so a slight tail is drawn faintly to let the large ones stand
   // out.
   kind = if tail.weight < total_weight / 20 { "slight" } else { "large" }
   """
     <path class="tail {kind}" d="M{start},-4V4M{start},0H{tip}M{back},-4L{tip},0L{back},4"/>
-    <text class="small {kind}" x="{tip}" y="-8" text-anchor="{side.anchor}">{label}</text>
+    <text class="small {kind}" x="{tip}" y="-8" text-anchor="{side.anchor}">{arrow.label()}</text>
     """
 }
 
-fn draw_label(row: Row, color: Str) -> Html {
+fn draw_label(row: Row, color: Str, gutter: F64) -> Html {
   kind = if row.median.estimate is none { "undetermined" } else { "determined" }
   """
     <rect x="{7.0 - gutter}" y="-26" width="7" height="30" rx="2" fill="{color}"/>
@@ -169,8 +179,21 @@ fn label_width(rows: [Row]) -> F64 {
   widest
 }
 
+fn title_width(title: Str) -> F64 { 16.0 * F64(unicode.display_width(title)) }
+
+// The arrows run into a gutter on each side of the plot. It holds their labels, which a ridge could
+// otherwise be painted over.
+fn gutter_width(rows: [Row]) -> F64 {
+  var widest = min_overhang
+  for row in rows {
+    for arrow in arrows_for(row.estimate) { widest = max(widest, 7 * arrow.label().size) }
+  }
+
+  F64(widest) + tip_clearance
+}
+
 // This is painted over all the ridges. Their spacing keeps each mark's own outline in view.
-fn draw_offer(offer: Pay, rows: [Row], plan: Layout) -> Html {
+fn draw_offer(offer: Pay, rows: [Row], plan: Layout, gutter: F64) -> Html {
   x = plan.axis.x_of(offer)
   right = axis.width + gutter + standing_width
   var marks = List<Html>()
