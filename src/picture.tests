@@ -340,3 +340,11 @@ test "every arrow's label and the title have room, however long they are" (
     }
   }
 }
+
+test "a name that's written from right to left can't reorder the count beside it" {
+  var compared = comparison_of([[exactly(50_000)]])
+  compared.rows[0].name = "מהנדס"
+  svg = as_svg(compared, "")
+  expect svg.contains("<tspan class=\"name\">מהנדס</tspan> · 1 ad")
+  expect (text_between(svg, ".name \{", "}") else "").contains("unicode-bidi: isolate")
+}
