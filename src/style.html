@@ -1,7 +1,7 @@
 <style>
 text { font: 12px Helvetica, Arial, sans-serif; fill: #5d6470 }
 .title { font-size: 24px; font-weight: bold; fill: #1f2733 }
-.name { font-size: 14px; font-weight: bold; fill: #1f2733 }
+.name { font-size: 14px; font-weight: bold; fill: #1f2733; unicode-bidi: isolate }
 .undetermined { font-style: italic; fill: #8a5a00 }
 .small { font-size: 11px }
 .grid { stroke: #e6e2d8 }
