@@ -291,3 +291,27 @@ test "a role keeps the unseen characters that its spelling needs" with scenarios
     expect run_command("", input: "{header}{programmer},,5,5,year\n").stdout.contains(programmer)
   })
 }
+
+fn ambiguous(amount: Str, thousands: Str, decimals: Str) -> Text {
+  "\"{amount}\" is ambiguous: write {thousands} if its point marks thousands, "
+    + "or {decimals} if it marks decimals"
+}
+
+test "an ad for 85.000 a year is refused, and not read as eighty-five" with scenarios {
+  with_tool(() => {
+    yearly = "{header}Analyst,Alder,85.000,95.000,year\nAnalyst,Birch,70.000,90.000,year\n"
+    expect run_command("--table --offer 100k", input: yearly)
+      == refusal(1, "line 2: {ambiguous("85.000", "85000", "85.0000")}")
+
+    monthly = "{header}Cook,Alder,15.125,18,hour\nCook,Birch,,3.500,month\n"
+    expect run_command("--table", input: monthly)
+      == refusal(1, "line 3: {ambiguous("3.500", "3500", "3.5000")}")
+  })
+}
+
+test "an offer of 95.000 is refused, and not read as ninety-five" with scenarios {
+  with_tool(() => {
+    expect run_command("--table --offer 95.000", input: "{header}Analyst,Alder,90k,90k,year\n")
+      == refusal(2, "--offer: {ambiguous("95.000", "95000", "95.0000")}")
+  })
+}
