@@ -315,3 +315,72 @@ test "an offer of 95.000 is refused, and not read as ninety-five" with scenarios
       == refusal(2, "--offer: {ambiguous("95.000", "95000", "95.0000")}")
   })
 }
+
+type Place = min_column | max_column | offer
+
+// Gives the amount in one of the places where pay can be written.
+fn run_with_amount(amount: Str, per: pay.Period, place: Place) -> CommandResult {
+  match place {
+    :min_column => run_command("--table", input: "{header}Cook,,\" {amount} \",,{per.name}\n")
+    :max_column => run_command("--table", input: "{header}Cook,,,\"{amount}\",{per.adjective}\n")
+    :offer => run_command("ads.csv --table --offer {amount}/{per.name}")
+  }
+}
+
+fn Place.refusal(self, message: Str) -> CommandResult {
+  if self == :offer { refusal(2, "--offer: {message}") } else { refusal(1, "line 2: {message}") }
+}
+
+type Thousands = Int where 1000 <= it <= 9_999_999
+
+test "any pay with points for thousands is refused, unless it's hourly" (
+  figure: Thousands,
+  per: pay.Period,
+  place: Place,
+) with scenarios {
+  if per == :hour { return }
+  with_tool(() => {
+    result = run_with_amount(figure.with_commas().replace(",", "."), per, place)
+    expect result.exit_code == if place == :offer { 2 } else { 1 }
+    expect result.stdout.is_empty()
+    expect run_with_amount("{figure}", per, place).exit_code == 0
+  })
+}
+
+test "an amount of any shape is read as it's written, or refused if it has two meanings"
+    with scenarios {
+  (per, times) = each(
+    (pay.Period.hour, 2080),
+    (pay.Period.day, 260),
+    (pay.Period.week, 52),
+    (pay.Period.month, 12),
+    (pay.Period.year, 1),
+  )
+  place = each(Place.all)
+  with_tool(() => {
+    for whole in ["0", "085", "8", "85", "850", "8500", "1,085"] {
+      for fraction in ["", ".5", ".75", ".625", ".6250"] {
+        for (suffix, scale) in [("", 1.0), ("k", 1000.0)] {
+          amount = "{whole}{fraction}{suffix}"
+          if amount is "0" | "0k" { continue }  // That's no limit, and has a test of its own.
+
+          result = run_with_amount(amount, per, place)
+          if per != :hour and amount is "8.625" | "85.625" | "850.625" {
+            expect result == place.refusal(ambiguous(amount, "{whole}625", "{whole}.6250"))
+            continue
+          }
+
+          // Each fraction is in eighths, so a float holds it exactly.
+          value = "{whole.replace(",", "")}{fraction}".to_float() else panic("that's a number")
+          rounded = (value * scale * F64(times)).round().to_int() else panic("that fits")
+          yearly = rounded.with_commas()
+          expect result.stdout.contains(match place {
+            :min_column => " at least {yearly}\n"
+            :max_column => " at most {yearly}\n"
+            :offer => " {yearly} beats"
+          })
+        }
+      }
+    }
+  })
+}
