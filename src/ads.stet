@@ -18,6 +18,7 @@ pub type Problem =
   | missing_column(Text)
   | no_role
   | not_an_amount(Text)
+  | ambiguous(pay.Ambiguous)
   | not_a_period(Text)
   | out_of_range(Text)
   | min_above_max
@@ -28,6 +29,7 @@ pub fn Problem.message(self) -> Text {
     :missing_column(name) => "there's no column called \"{name}\""
     :no_role => "the role is blank"
     :not_an_amount(text) => "expected an amount such as 42.50, 85000 or 85k, but got \"{text}\""
+    :ambiguous(amount) => amount.message()
     :not_a_period(text) => "per must be hour, day, week, month or year, but is \"{text}\""
     :out_of_range(text) => "\"{text}\" isn't from 1 to {pay.max_pay.with_commas()} a year"
     :min_above_max => "min is above max"
@@ -116,6 +118,7 @@ fn read_limit(row: Row, column: Str, schedule: Schedule) -> Pay? {
 
   per = cell(row, "per")
   period = pay.read_period(per) else fail Problem.not_a_period(per)
+  pay.refuse_if_ambiguous(text, period) catch e { fail Problem.ambiguous(e) }
   yearly = schedule.yearly(amount, period) else fail Problem.out_of_range(text)
   yearly
 }

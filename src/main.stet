@@ -41,7 +41,8 @@ fn read_listing(bytes: [u8], schedule: pay.Schedule) -> ads.Listing {
 }
 
 fn read_offer(text: Str, schedule: pay.Schedule) -> pay.Pay {
-  offer = schedule.read_offer(text)
+  yearly = schedule.read_offer(text) catch e { fail Failure.cannot_start("--offer: {e.message()}") }
+  offer = yearly
     else fail Failure.cannot_start("--offer must be pay such as 95k or 48/hour, but is \"{text}\"")
   offer
 }

@@ -68,6 +68,26 @@ fn is_grouped_digits(text: Str) -> Bool {
     and groups[1..].all(group => group.size == 3)
 }
 
+// An amount such as 85.000, whose point marks thousands in much of Europe and decimals elsewhere.
+pub data Ambiguous { amount: Text }
+
+pub fn Ambiguous.message(self) -> Text {
+  "\"{@amount}\" is ambiguous: write {@amount.replace(".", "")} if its point marks thousands, "
+    + "or {@amount}0 if it marks decimals"
+}
+
+// Hourly rates such as 15.125 really do have three decimals, so they're let through.
+pub fn refuse_if_ambiguous(text: Str, period: Period) {
+  amount = text.trim()
+  (whole, some(fraction)) = amount.cut('.') else return
+  may_mark_thousands = is_digits(whole)
+    and whole.size <= 3
+    and not whole.starts_with("0")
+    and is_digits(fraction)
+    and fraction.size == 3
+  if may_mark_thousands and period != :hour { fail Ambiguous { amount } }
+}
+
 // Returns how many times the period is paid in a year, in ten-thousandths.
 fn Schedule.times_paid(self, period: Period) -> Int {
   match period {
@@ -101,6 +121,8 @@ pub fn Schedule.yearly(self, amount: Amount, period: Period) -> Pay? {
 
 // Reads an offer such as 95k or 48/hour as yearly pay.
 pub fn Schedule.read_offer(self, text: Str) -> Pay? {
-  (amount, period) = text.cut('/')
-  @yearly(try read_amount(amount), try read_period(period else "year"))
+  (amount, per) = text.cut('/')
+  period = try read_period(per else "year")
+  refuse_if_ambiguous(amount, period)
+  @yearly(try read_amount(amount), period)
 }
