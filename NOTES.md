@@ -1,10 +1,7 @@
 # Notes
 
 ## Open questions
-- **When is a median undetermined?** The spec doesn't say. Here it's when half or more of a role's ads have no ceiling, or half or more have no floor, or the weight splits evenly across a gap. That's stricter than a statistician's estimate, which would still name a figure. The split has to be exact, though. Ads for exactly 50k, exactly 100k, and 50k to 100k get "about 62,100", although under 2% of the weight lies between 58k and 86k. Ten ads for 40k to 50k, nine for 150k to 160k and one for 50k to 200k get "about 50,000", but "undetermined" if that one starts at 51k. Ads for exactly 50k, 170k to 190k, and 30k or more get "about 87,400", and would get 115,000 if the sharing ran longer. Should a nearly even split count too, say when the 49th and 51st percentiles are over 10% apart? That needs a threshold from the owner, and would take the figure from some roles that have one now.
-- **How much of an ad with no ceiling should stay open?** Here it follows the role's other ads, so all but millionths of it can end up below their highest ceiling. Rule 3 is read as "never all of it". Keeping a set part open would mean inventing that part. But the part that does stay open comes mostly from the blur, and one ad can remove it. With two ads for 60k to 70k and four for 50k or more, an offer of 100k beats "83% to 100%". Add one for 50k to 200k and it beats ">99%", though the median is undetermined and the ads allow anything from 29% to 100%. Should "It beats" also give the limits that the ads allow, as a median does?
-- **Where does an undetermined median go in the order?** Here, by its limits, and last if it has none.
-- **Is an ad that comes back with different pay a reposting?** Here it isn't, since it may be another level of the same job.
+None.
 
 ## Rules that must always hold
 1. Every distinct ad counts the same, however wide its range, and only toward pay that it allows.
@@ -14,6 +11,8 @@
 5. The ridges are in order of median, and no ridge hides another's highest peak.
 6. My offer is converted as the ads are, and is marked at the same pay on every ridge.
 7. Outside hourly pay, a point that may mark thousands is never silently read as decimals.
+8. A median that hangs on a nearly even split is never shown as an estimate, and one that the ads fix to within 1% always is.
+9. The limits on what my offer beats are true whatever each job really pays within its ad, and the estimate is never outside them.
 
 ## Other rules
 - A `min` or `max` of 0 is no limit, as job boards export it. An ad with no limits is left out and counted, and so a role with only such ads isn't shown.
@@ -26,9 +25,14 @@
 - Characters that can't be seen, such as zero-width spaces, are ignored in headings and cells.
 - Names match whatever their case and spacing. A role is shown as its first ad spells it, and the picture cuts it at 44 columns.
 - An ad with a blank employer is never a reposting.
-- An even split leaves the median undetermined only if the gap is more than 1% wide. Otherwise it's the gap's middle.
-- An undetermined median is ordered by its one limit, or the middle of its two. Roles that tie keep the file's order.
+- An ad that comes back with different pay is a new ad.
+- An ad with no ceiling follows the role's other ads. No set part of it is kept open.
+- A median is undetermined when half or more of the role's ads are open on one side.
+- An even split leaves the median undetermined if the gap is more than 1% wide. An estimate in a narrower gap is the gap's middle.
+- A nearly even split leaves it undetermined too. Take the lowest pay with 49% of the estimated weight below it and the highest with 51%, and move each within the median's limits. The split is nearly even if the higher is then more than 10% above the lower.
+- An undetermined median is ordered by its one limit, or the middle of its two, and comes last if it has none. Roles that tie keep the file's order.
 - An estimated median is shown to three digits, unless that would put it outside its limits.
-- An offer beats only pay that's strictly lower.
+- An offer beats only pay that's strictly lower. It surely beats an ad whose ceiling is below it, and may beat one that has no floor, or a floor below it.
+- The limits on what an offer beats are those two parts of the role's distinct ads, with the lower rounded down and the higher up. If both are the same ads, there's one figure, rounded as the estimate is.
 - The sharing stops after 1,000 rounds even if it hasn't settled.
 - `--out` may not name the file of ads, or a file that holds exactly what was read, as it does after `< ads.csv` or `cat ads.csv |`.
