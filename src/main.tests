@@ -384,3 +384,49 @@ test "an amount of any shape is read as it's written, or refused if it has two m
     }
   })
 }
+
+test "a nearly even split is undetermined, and is ordered by its limits" with scenarios {
+  input = header
+    + "Analyst,,40k,50k,year\n".repeat(10)
+    + "Analyst,,150k,160k,year\n".repeat(9)
+    + "Analyst,,50k,200k,year\n"
+    + "Chef,,50k,50k,year\nChef,,100k,100k,year\nChef,,50k,100k,year\n"
+    + "Nurse,,70k,70k,year\n"
+    + "Pilot,,50k,50k,year\nPilot,,170k,190k,year\nPilot,,30k,,year\n"
+  with_tool(() => {
+    expect run_command("--table", input: input).stdout == """
+      Role     Ads        Median  The ads allow a median of
+      Pilot      3  undetermined  50,000 to 190,000
+      Analyst   20  undetermined  40,000 to 160,000
+      Chef       3  undetermined  50,000 to 100,000
+      Nurse      1        70,000  exactly 70,000
+
+      Yearly pay from 27 distinct ads, at 40 hours a week for 52 weeks. Left out: 0 repostings and 0 ads with no pay.
+
+      """
+
+    svg = run_command("", input: input).stdout
+    expect svg.contains(">median undetermined (40,000 to 160,000)<")
+    expect svg.count("class='median'") == 1 and svg.count("fill='#dcdad4'") == 3
+  })
+}
+
+test "a wide ad or a median that the ads fix keeps its figure, and an even gap gets none"
+    with scenarios {
+  input = header
+    + "Analyst,,40k,40k,year\n".repeat(25)
+    + "Analyst,,80k,80k,year\n"
+    + "Analyst,,160k,160k,year\n".repeat(25)
+    + "Chef,,50k,200k,year\nNurse,,60k,60k,year\nNurse,,62k,62k,year\n"
+  with_tool(() => {
+    expect run_command("--table", input: input).stdout == """
+      Role     Ads         Median  The ads allow a median of
+      Chef       1  about 100,000  50,000 to 200,000
+      Analyst   51         80,000  exactly 80,000
+      Nurse      2   undetermined  60,000 to 62,000
+
+      Yearly pay from 54 distinct ads, at 40 hours a week for 52 weeks. Left out: 0 repostings and 0 ads with no pay.
+
+      """
+  })
+}

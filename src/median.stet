@@ -15,6 +15,21 @@ spec fn is_even_gap(estimate: Estimate, from: Pay, to: Pay) -> Bool {
     and 2 * estimate.possibly_below(to) <= total
 }
 
+// At least 49% of the weight is at `from` or below, as much is at `to` or above, and they're over
+// 10% apart.
+spec fn is_nearly_even_gap(estimate: Estimate, from: Pay, to: Pay) -> Bool {
+  total = ad_weight * estimate.ranges.size
+  10 * to > 11 * from
+    and 100 * estimate.surely_below(from + 1) >= 49 * total
+    and 100 * estimate.possibly_below(to) <= 51 * total
+}
+
+spec fn has_nearly_even_gap(estimate: Estimate, low: Pay, high: Pay) -> Bool {
+  any from: Pay, to: Pay {
+    low <= from and to <= high and is_nearly_even_gap(estimate, from, to)
+  }
+}
+
 // No more than half of the weight is below the figure, and no more than half is above it.
 spec fn halves(estimate: Estimate, figure: Pay) -> Bool {
   2 * estimate.possibly_below(figure)
@@ -51,9 +66,14 @@ pub fn median_of(estimate: Estimate) -> Median {
     2 * ranges.count(range => range.high is some(high) and high < figure) <= ranges.size
   }
 
-  // A median with both limits has an estimate unless there's a gap, and the estimate is a median.
-  claim if result.at_least is not none and result.at_most is not none {
-    (result.estimate is none) == any from: Pay, to: Pay { is_even_gap(estimate, from, to) }
+  // A median with both limits has an estimate unless there's an even gap, or a nearly even one
+  // within those limits. The estimate is a median.
+  claim if result.at_least is some(low) and result.at_most is some(high) {
+    if has_nearly_even_gap(estimate, low, high) {
+      result.estimate is none
+    } else {
+      (result.estimate is none) == any from: Pay, to: Pay { is_even_gap(estimate, from, to) }
+    }
   }
 
   claim if result.estimate is some(figure) { halves(estimate, figure) }
@@ -72,6 +92,22 @@ pub fn median_of(estimate: Estimate) -> Median {
       and result.at_most is some(high)
       and 100 * high <= 101 * low {
     result.estimate is not none
+  }
+
+  // However the weight was shared, there's no estimate if 49% of the ads lie on each side of a gap
+  // of over 10%, and the ads allow a median at both of its ends.
+  claim if result.at_least is some(least) and result.at_most is some(most) {
+    every from: Pay, to: Pay {
+      if least <= from
+          and to <= most
+          and 10 * to > 11 * from
+          and 100 * ranges.count(range => range.high is some(high) and high <= from)
+            >= 49 * ranges.size
+          and 100 * ranges.count(range => range.low is some(low) and low >= to)
+            >= 49 * ranges.size {
+        result.estimate is none
+      }
+    }
   }
 
   at_least = majority_floor(estimate.ranges)
@@ -95,7 +131,9 @@ pub fn median_of(estimate: Estimate) -> Median {
   proof weight_follows_ads(estimate, high + 1)
   prove any range in ranges { range.low is some(floor) and floor <= low }
   prove any range in ranges { range.high is some(ceiling) and ceiling >= high }
-  Median { estimate: halfway_point(estimate, low, high), at_least, at_most }
+  halfway = halfway_point(estimate, low, high)
+  is_nearly_even = splits_nearly_evenly(estimate, low, high)
+  Median { estimate: if is_nearly_even { none } else { halfway }, at_least, at_most }
 }
 
 // Returns the figure that a role is ordered by. A median with no limits at all comes below any.
@@ -129,6 +167,30 @@ fn most_pay_at_least(ranges: [Range], figure: Int) -> Bool {
 
 fn most_pay_at_most(ranges: [Range], figure: Int) -> Bool {
   2 * ranges.count(range => range.high is some(high) and high <= figure) > ranges.size
+}
+
+// Compares the pay that has 49% of the weight below it with the pay that has 51%. Searching only
+// between the median's limits moves one that's outside them to the nearer limit.
+fn splits_nearly_evenly(estimate: Estimate, low: Pay, high: Pay) -> Bool {
+  claim result == has_nearly_even_gap(estimate, low, high)
+
+  percent = estimate.total_weight() / 100
+  reaches_49 =
+    first_where(low, high, figure => estimate.weight_below(figure + 1).least >= 49 * percent)
+  passes_51 =
+    first_where(low, high, figure => estimate.weight_below(figure + 1).most > 51 * percent)
+
+  // Any nearly even gap within the limits lies between these two figures.
+  prove every from: Pay, to: Pay {
+    if low <= from and to <= high and is_nearly_even_gap(estimate, from, to) {
+      reaches_49 <= from and to <= passes_51
+    }
+  } by {
+    if from < reaches_49 { weight_below_rises(estimate, from + 1, reaches_49) }
+    if passes_51 < to { weight_below_rises(estimate, passes_51 + 1, to) }
+  }
+
+  10 * passes_51 > 11 * reaches_49
 }
 
 // Returns none if the weight splits evenly across a gap of more than 1%, since any pay in the gap
