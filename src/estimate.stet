@@ -141,7 +141,8 @@ pub fn Estimate.lower_tail(self) -> Tail? {
   Tail { weight: @guide.share_out(open)[0], limit: min(highest_open, lowest_floor) }
 }
 
-// The estimate gives the least and the most weight, since it doesn't say where in a tail pay lies.
+// The least and the most weight below some pay. Even the estimate needs both, since it doesn't say
+// where in a tail pay lies.
 pub data Bounds { least: Int, most: Int }
 
 // Each ad adds its own share, once.
@@ -201,6 +202,29 @@ fn share_below(guide: Guide, range: Range, limit: Int, position: Int) -> Bounds 
     least: if limit < guide.edges[0] { 0 } else { weight },
     most: if limit > guide.edges[guide.edges.size - 1] { ad_weight } else { weight },
   }
+}
+
+// The weight of the ads that an offer surely beats, and of those that it may beat.
+pub fn Estimate.allowed_below(self, offer: Pay) -> Bounds {
+  // The estimate is never outside these limits.
+  claim result.least <= @weight_below(offer).least and @weight_below(offer).most <= result.most
+
+  surely = @ranges.count(range => range.high is some(high) and high < offer)
+  possibly = @ranges.count(range => range.low is none or range.low is some(low) and low < offer)
+  Bounds { least: surely * ad_weight, most: possibly * ad_weight }
+}
+
+spec fn allows(range: Range, salary: Pay) -> Bool {
+  (range.low else salary) <= salary <= (range.high else salary)
+}
+
+// Whatever each job really pays within its ad, the part that an offer beats is within the limits.
+pub proof fn limits_hold(estimate: Estimate, offer: Pay, salaries: [Pay]) {
+  require salaries.size == estimate.ranges.size
+  require every at, range in estimate.ranges { allows(range, salaries[at]) }
+
+  spec beaten = ad_weight * salaries.count(salary => salary < offer)
+  claim estimate.allowed_below(offer).least <= beaten <= estimate.allowed_below(offer).most
 }
 
 // Higher pay never has less weight below it.

@@ -32,8 +32,17 @@ fn to_three_digits(figure: Pay) -> Int {
 
 // Says how much of a role's weight is below the offer. That's a range if the offer is in a tail.
 pub fn standing_text(estimate: Estimate, offer: Pay) -> Text {
-  Bounds { least, most } = estimate.weight_below(offer)
-  total = estimate.total_weight()
+  bounds_text(estimate.weight_below(offer), estimate.total_weight())
+}
+
+// Says how much of a role the ads allow the offer to beat, whatever each job really pays.
+pub fn standing_limits_text(estimate: Estimate, offer: Pay) -> Text {
+  bounds_text(estimate.allowed_below(offer), estimate.total_weight())
+}
+
+// A range is rounded outward, so that it stays true.
+fn bounds_text(bounds: Bounds, total: Int) -> Text {
+  Bounds { least, most } = bounds
   if least == most { return percent_text(least, total) }
   "{100 * least / total}% to {(100 * most).ceil_div(total)}%"
 }
