@@ -15,6 +15,9 @@ const margin = 32.0
 const header_height = 124.0
 const footer_height = 96.0
 
+// The distance from a line of text to a small one under it.
+const line_height = 16.0
+
 // An arrow runs at least this far past the axis.
 const min_overhang = 84
 
@@ -34,7 +37,8 @@ pub fn as_svg(comparison: Comparison, title: Str) -> Text {
   left = margin + label_width(comparison.rows) + gutter
   right = gutter + margin + if comparison.offer is none { 0.0 } else { standing_width }
   width = px(max(left + axis.width + right, margin + title_width(title) + margin))
-  height = px(header_height + bottom + footer_height)
+  footer = footer_height + if comparison.offer is none { 0.0 } else { line_height }
+  height = px(header_height + bottom + footer)
   rows = List.filled_by(comparison.rows.size, at => draw_row(comparison.rows[at], plan, at, gutter))
   offer: Html = if comparison.offer is some(figure) {
     draw_offer(figure, comparison.rows, plan, gutter)
@@ -50,7 +54,7 @@ pub fn as_svg(comparison: Comparison, title: Str) -> Text {
     <text x="{margin}" y="68">{wording.basis_text(comparison)}</text>
     <g transform="translate({px(left)} {header_height})">
     {draw_axis(plan.axis, bottom)}{rows}{offer}</g>
-    {draw_key(header_height + bottom + 56.0)}</svg>
+    {draw_key(header_height + bottom + 56.0, comparison.offer)}</svg>
 
     """
   picture.xml()
@@ -202,6 +206,7 @@ fn draw_offer(offer: Pay, rows: [Row], plan: Layout, gutter: F64) -> Html {
     marks.push("""
       <circle class="offer-mark" fill="{color_for(row, at, rows.size)}" cx="{px(x)}" cy="{px(baseline - height_at(plan.outlines[at], x))}" r="4"/>
       <text class="offer" x="{right}" y="{px(baseline)}" text-anchor="end">{wording.standing_text(row.estimate, offer)}</text>
+      <text class="small" x="{right}" y="{px(baseline + line_height)}" text-anchor="end">({wording.standing_limits_text(row.estimate, offer)})</text>
 
       """)
   }
@@ -214,10 +219,19 @@ fn draw_offer(offer: Pay, rows: [Row], plan: Layout, gutter: F64) -> Html {
     """
 }
 
-fn draw_key(y: F64) -> Html {
+fn draw_key(y: F64, offer: Pay?) -> Html {
+  standing: Html = if offer is none {
+    ""
+  } else {
+    """
+      <text class="small" x="{margin}" y="{px(y + 2.0 * line_height)}">Under each "It beats" figure, brackets give how much of the role the ads allow your offer to beat, whatever each job really pays.</text>
+
+      """
+  }
+
   """
     <text class="small" x="{margin}" y="{px(y)}">Equal areas are equal parts of a role's ads, on a logarithmic scale. An upright line is an estimated median, and brackets give the medians that the ads allow.</text>
-    <text class="small" x="{margin}" y="{px(y + 16.0)}">An arrow holds the part that open-ended ads leave beyond a figure, with nothing to say how far.</text>
-
+    <text class="small" x="{margin}" y="{px(y + line_height)}">An arrow holds the part that open-ended ads leave beyond a figure, with nothing to say how far.</text>
+    {standing}
     """
 }

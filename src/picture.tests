@@ -348,3 +348,74 @@ test "a name that's written from right to left can't reorder the count beside it
   expect svg.contains("<tspan class=\"name\">מהנדס</tspan> · 1 ad")
   expect (text_between(svg, ".name \{", "}") else "").contains("unicode-bidi: isolate")
 }
+
+// A piece of text, and the part of the page that it covers.
+data Label { text: Text, left: F64, right: F64, top: F64, bottom: F64 }
+
+fn Label.overlaps(self, other: Label) -> Bool {
+  @left < other.right and other.left < @right and @top < other.bottom and other.top < @bottom
+}
+
+// Returns each text in `source`, which is drawn with its origin at this point on the page.
+fn labels_in(source: Str, origin_x: F64, origin_y: F64) -> List<Label> {
+  source.split_text("<text").list()[1..].map(element => {
+    tag = element.cut('>').0
+    text = (text_between(element, ">", "<") else "").replace("&lt;", "<").replace("&gt;", ">")
+    size = if tag.contains("small") { 11.0 } else { 13.0 }
+    width = text_width(text, size)
+    part_before = if tag.contains("end") { 1.0 } else if tag.contains("middle") { 0.5 } else { 0.0 }
+    left = origin_x + number(text_between(tag, " x=\"", "\"")) - part_before * width
+    y = origin_y + number(text_between(tag, " y=\"", "\""))
+    Label { text, left, right: left + width, top: y - size, bottom: y + size / 4.0 }
+  })
+}
+
+// Checks that each role's limits are under its own figure, and that they and the key are in clear
+// view.
+fn check_limits(compared: Comparison, offer: Pay) {
+  svg = as_svg(compared, "")
+  origin = text_between(svg, "<g transform=\"translate(", ")") else panic("the plot has an origin")
+  (left, top) = (number(origin.cut(' ').0), number(origin.cut(' ').1))
+  offer_layer = text_between(svg, "<line class=\"offer-line\"", "</g>") else ""
+  standings = labels_in(offer_layer, left, top)
+  key = labels_in(svg.split_text("</g>").list().last() else "", 0.0, 0.0)
+  expect standings.size == 2 * compared.rows.size
+  expect key.size == 3 and key[2].text.starts_with("Under each \"It beats\" figure, brackets give")
+
+  var labels = standings + key + labels_in(text_between(svg, origin, "<g ") else "", left, top)
+  for at, drawn in drawn_rows(svg) {
+    labels.extend(labels_in(drawn.source, left, top + drawn.baseline))
+    (figure, limits) = (standings[2 * at], standings[2 * at + 1])
+    expect limits.text == "({wording.standing_limits_text(compared.rows[at].estimate, offer)})"
+    expect (limits.right - figure.right).abs() < 0.01 and 0.0 <= limits.top - figure.bottom < 4.0
+
+    // The ridges end with the axis, and the arrows beyond it.
+    expect limits.left > left + axis.width + gutter_width(compared.rows) - tip_clearance
+  }
+
+  for label in standings + key {
+    expect labels.count(other => other.overlaps(label)) == 1  // That's the label itself.
+    expect 0.0 < label.left and label.right < attributes(svg, "<svg", "width")[0]
+    expect label.bottom < attributes(svg, "<svg", "height")[0]
+  }
+}
+
+test "the limits stand under each figure, and overlap nothing" (roles: Roles, step: Step) {
+  offer = figure_at(step) + 4321
+  check_limits(comparison_of(roles.map(quotes => ranges_of(quotes)), offer), offer)
+}
+
+test "the longest limits fit between the closest rows" {
+  longest = List.filled(30, at_most(50_000)) + [at_least(60_000)]  // These make no ridge.
+  compared = comparison_of([longest, longest, longest], offer: 100_000)
+  svg = as_svg(compared, "")
+  rows = drawn_rows(svg)
+  expect (10.0 * (rows[2].baseline - rows[1].baseline)).round() == F64(spacing.min_gap)
+  expect svg.count(">(96% to 100%)<") == 3
+  check_limits(compared, 100_000)
+}
+
+test "without an offer, neither the rows nor the key mention one" {
+  svg = as_svg(comparison_of([[between(50_000, 90_000)]]), "")
+  expect not svg.contains("beats") and not svg.contains("%)<")
+}
