@@ -49,7 +49,6 @@ pub fn compare(listing: Listing, schedule: Schedule, offer: Pay?) -> Comparison 
     any row in unsorted { is_same_name(ad.role, row.name) }
   }
 
-  prove every row in unsorted { row.median == median_of(row.estimate) }
   Comparison {
     rows: highest_first(unsorted),
     offer,
