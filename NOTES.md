@@ -1,7 +1,8 @@
 # Notes
 
 ## Open questions
-None.
+1. Should one ad that names two currencies, such as "$80k - £90k", or "£50k" beside a `currency` of USD, be left out as unread? It fits the forms and isn't in the ticket's list of unread pay, so for now it stops the run, as two currencies do.
+2. Should "from 60k+" be a floor? The ticket has "from X" and "X+", but not both at once, so for now it's unread.
 
 ## Rules that must always hold
 1. Every distinct ad counts the same, however wide its range, and only toward pay that it allows.
@@ -13,15 +14,27 @@ None.
 7. Outside hourly pay, a point that may mark thousands is never silently read as decimals.
 8. A median that hangs on a nearly even split is never shown as an estimate, and one that the ads fix to within 1% always is.
 9. The limits on what my offer beats are true whatever each job really pays within its ad, and the estimate is never outside them.
+10. Worded pay is read whole or not at all. No unknown word or spare figure is ever skipped.
+11. Worded pay gives the same figures and ridges as its limits would in `min`, `max` and `per`. Open-ended wording never gains a limit.
+12. Every ad is used or counted as left out, exactly once, and every unread one is named.
 
 ## Other rules
 - A `min` or `max` of 0 is no limit, as job boards export it. An ad with no limits is left out and counted, and so a role with only such ads isn't shown.
-- Any other mistake in a row stops the run with its line number. So do two different currencies. A blank currency is taken to match.
+- Any other mistake in a row, except unread pay, stops the run with its line number. So do two different currencies. A blank currency is taken to match, and that of an ad with no pay or unread pay doesn't count.
 - A column that's used may not be repeated. Others may.
-- An amount has no currency sign and at most four decimals. Commas may only mark thousands, and `k` means a thousand.
+- An amount has at most four decimals, and no currency sign unless it's in worded pay. Commas may only mark thousands, and `k` means a thousand.
 - A point may mark thousands if the amount is one to three digits (the first not 0), the point, and exactly three digits, with no `k`. So 85.125k, 85000.000 and 0.000 are read with decimals.
 - Yearly pay is rounded to a whole unit, and has to be from 1 to a trillion, which keeps the arithmetic exact.
 - `per` can also be hourly, daily, weekly, monthly, yearly or annual. Only hourly pay depends on `--hours`, and monthly and yearly pay don't depend on `--weeks`.
+- In worded pay, the spaces between words may be missing, as in "upto" or "perhour". An amount has none inside it, so "80 k" is unread.
+- A first figure with a `k` of its own doesn't share the second's. One that shares it is read as if it had it, so "85.500-90k" starts at 85,500.
+- A period on a range's first figure alone, as in "$25/hr - $30", is unread.
+- With `--pay`, a row's `per` is only read, and so only checked, if the text has a figure above 0 and no period.
+- The Y of "X-Y+" isn't a limit, so 15,000, 1,000 and 5,000,000 don't apply to it. It still has to be a valid amount that isn't below X. Those three bounds apply to the rounded yearly limits.
+- With `--pay`, a sign in the `currency` column means what it does in the text. That column doesn't bring in the bounds of 1,000 and 5,000,000.
+- A digit of any script counts as a digit, so "８０k" is unread and not an ad with no pay.
+- Unread ads are named once the whole file has been read, even if no ad has pay. A mistake in a row is reported alone, with `--list` too.
+- The list and standard error show an ad's text on one line, with single spaces.
 - Characters that can't be seen, such as zero-width spaces, are ignored in headings and cells.
 - Names match whatever their case and spacing. A role is shown as its first ad spells it, and the picture cuts it at 44 columns.
 - An ad with a blank employer is never a reposting.
