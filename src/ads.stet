@@ -17,10 +17,8 @@ pub data Invalid { line: Int, problem: Problem }
 pub type Problem =
   | missing_column(Text)
   | no_role
-  | not_an_amount(Text)
-  | ambiguous(pay.Ambiguous)
+  | refused(pay.Refusal)
   | not_a_period(Text)
-  | out_of_range(Text)
   | min_above_max
   | mixed_currencies(Text, Text)
 
@@ -28,10 +26,8 @@ pub fn Problem.message(self) -> Text {
   match self {
     :missing_column(name) => "there's no column called \"{name}\""
     :no_role => "the role is blank"
-    :not_an_amount(text) => "expected an amount such as 42.50, 85000 or 85k, but got \"{text}\""
-    :ambiguous(amount) => amount.message()
+    :refused(refusal) => refusal.message()
     :not_a_period(text) => "per must be hour, day, week, month or year, but is \"{text}\""
-    :out_of_range(text) => "\"{text}\" isn't from 1 to {pay.max_pay.with_commas()} a year"
     :min_above_max => "min is above max"
     :mixed_currencies(earlier, found) => "this ad is in {found}, but earlier ones are in {earlier}"
   }
@@ -113,12 +109,12 @@ fn as_written(row: Row, column: Str) -> Str { row.cells[row.headings.find(column
 fn read_limit(row: Row, column: Str, schedule: Schedule) -> Pay? {
   text = cell(row, column)
   if text.is_empty() { return none }
-  amount = pay.read_amount(text) else fail Problem.not_an_amount(text)
+  amount = pay.read_amount(text) else fail Problem.refused(:not_an_amount(text))
   if amount == 0 { return none }
 
   per = cell(row, "per")
   period = pay.read_period(per) else fail Problem.not_a_period(per)
-  pay.refuse_if_ambiguous(text, period) catch e { fail Problem.ambiguous(e) }
-  yearly = schedule.yearly(amount, period) else fail Problem.out_of_range(text)
+  pay.refuse_if_ambiguous(text, period) catch e { fail Problem.refused(:ambiguous(e)) }
+  yearly = schedule.yearly(amount, period) else fail Problem.refused(:out_of_range(text))
   yearly
 }

@@ -33,9 +33,9 @@ test "columns are found by name, and cells are tidied" {
 test "a mistake is refused with its line" {
   (row, problem) = each(
     (" ,x,1,2,year,", Problem.no_role),
-    ("a,x,lots,2,year,", Problem.not_an_amount("lots")),
+    ("a,x,lots,2,year,", Problem.refused(:not_an_amount("lots"))),
     ("a,x,1,2,,", Problem.not_a_period("")),
-    ("a,x,0.1,2,year,", Problem.out_of_range("0.1")),
+    ("a,x,0.1,2,year,", Problem.refused(:out_of_range("0.1"))),
     ("a,x,3,2,year,", Problem.min_above_max),
     ("a,x,1,2,year,eur", Problem.mixed_currencies("USD", "EUR")),
   )

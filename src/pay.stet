@@ -76,6 +76,17 @@ pub fn Ambiguous.message(self) -> Text {
     + "or {@amount}0 if it marks decimals"
 }
 
+// Why an ad's amount can't be used, whether it's in a column of its own or in worded pay.
+pub type Refusal = not_an_amount(Text) | ambiguous(Ambiguous) | out_of_range(Text)
+
+pub fn Refusal.message(self) -> Text {
+  match self {
+    :not_an_amount(text) => "expected an amount such as 42.50, 85000 or 85k, but got \"{text}\""
+    :ambiguous(amount) => amount.message()
+    :out_of_range(text) => "\"{text}\" isn't from 1 to {max_pay.with_commas()} a year"
+  }
+}
+
 // Hourly rates such as 15.125 really do have three decimals, so they're let through.
 pub fn refuse_if_ambiguous(text: Str, period: Period) {
   amount = text.trim()

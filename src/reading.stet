@@ -1,0 +1,95 @@
+// Decides what an ad's worded pay means as yearly limits, or why it's left unread.
+import unicode
+import ./pay { Amount, Pay, Period, Range, Schedule }
+import ./phrase { Phrase }
+
+// A lower figure with no period is likely to be for a shorter one than a year.
+const least_guessed_yearly = 15_000
+
+// In the currencies that the text can name, yearly pay outside these is likely to be a slip.
+const least_plausible = 1000
+const most_plausible = 5_000_000
+
+pub type Reading = paid(range: Range, currencies: List<Text>) | no_pay | unread(Reason)
+
+pub type Reason =
+  | misfit(phrase.Misfit)
+  | refused(pay.Refusal)
+  | reversed
+  | no_period
+  | implausible(Pay)
+
+pub fn Reason.message(self) -> Text {
+  match self {
+    :misfit(misfit) => misfit.message()
+    :refused(refusal) => refusal.message()
+    :reversed => "the first figure is above the second"
+    :no_period => "it has no period, and a limit under {least_guessed_yearly.with_commas()} "
+      + "isn't taken to be yearly"
+    :implausible(limit) => "{limit.with_commas()} a year isn't from "
+      + "{least_plausible.with_commas()} to {most_plausible.with_commas()}"
+  }
+}
+
+// This is a mistake in the row, and not in its text.
+pub data NotAPeriod {}
+
+// `per` is the row's own cell, which may be blank.
+pub fn read(text: Str, per: Str, schedule: Schedule) -> Reading {
+  if not text.chars.any(char => unicode.is_digit(char)) { return :no_pay }
+  parts = phrase.read(text) catch misfit { return :unread(:misfit(misfit)) }
+  range = range_of(parts, per, schedule) catch Reason(reason) { return :unread(reason) }
+  :paid(range else return :no_pay, parts.currencies)
+}
+
+// Returns none if the figures leave no limit.
+fn range_of(parts: Phrase, per: Str, schedule: Schedule) -> Range? {
+  last_text = parts.second else parts.first
+  (first, last) = (read_figure(with_shared_k(parts.first, last_text)), read_figure(last_text))
+  if first.amount == 0 and last.amount == 0 { return none }
+  if first.amount > last.amount and last.amount != 0 { fail Reason.reversed }
+
+  stated = parts.period else read_per(per)
+  period = stated else :year
+  (from, to) = (first.yearly(period, schedule), last.yearly(period, schedule))
+  low = if parts.form == :ceiling { none } else { from }
+  high = if parts.form == :floor { none } else { to }
+  if low is none and high is none { return none }
+
+  for end in [low, high] {
+    limit = end else continue
+    if stated is none and limit < least_guessed_yearly { fail Reason.no_period }
+    if not parts.currencies.is_empty() and not (least_plausible <= limit <= most_plausible) {
+      fail Reason.implausible(limit)
+    }
+  }
+
+  Range { low, high }
+}
+
+fn read_per(per: Str) -> Period? {
+  if per.is_empty() { return none }
+  period = pay.read_period(per) else fail NotAPeriod {}
+  period
+}
+
+// The 80 of "80-100k" is 80k.
+fn with_shared_k(first: Str, last: Str) -> Text {
+  if first.ends_with("k") or not last.ends_with("k") { return first }
+  if pay.read_amount(first) is some(amount) and amount < 1000 { "{first}k" } else { first }
+}
+
+data Figure { text: Text, amount: Amount }
+
+fn read_figure(text: Str) -> Figure {
+  amount = pay.read_amount(text) else fail Reason.refused(:not_an_amount(text))
+  Figure { text, amount }
+}
+
+// Returns none for 0, which is no limit.
+fn Figure.yearly(self, period: Period, schedule: Schedule) -> Pay? {
+  if @amount == 0 { return none }
+  pay.refuse_if_ambiguous(@text, period) catch e { fail Reason.refused(:ambiguous(e)) }
+  yearly = schedule.yearly(@amount, period) else fail Reason.refused(:out_of_range(@text))
+  yearly
+}
