@@ -1,6 +1,6 @@
 // Reads job ads from CSV.
 import csv
-import unicode
+import ./currency { Currency }
 import ./pay { Pay, Period, Range, Schedule }
 import ./spelling
 
@@ -9,7 +9,7 @@ pub data Ad { role: Text, employer: Text, location: Text, range: Range }
 pub data Listing {
   ads: List<Ad> = [],
   without_pay: Int = 0,  // How many rows gave no figure, and so aren't in `ads`.
-  currency: Text = "",
+  currency: Currency = :unstated,
 }
 
 pub data Invalid { line: Int, problem: Problem }
@@ -20,7 +20,7 @@ pub type Problem =
   | refused(pay.Refusal)
   | not_a_period(Text)
   | min_above_max
-  | mixed_currencies(Text, Text)
+  | mixed_currencies(Currency, Currency)
 
 pub fn Problem.message(self) -> Text {
   match self {
@@ -29,7 +29,8 @@ pub fn Problem.message(self) -> Text {
     :refused(refusal) => refusal.message()
     :not_a_period(text) => "per must be hour, day, week, month or year, but is \"{text}\""
     :min_above_max => "min is above max"
-    :mixed_currencies(earlier, found) => "this ad is in {found}, but earlier ones are in {earlier}"
+    :mixed_currencies(earlier, found) =>
+      "this ad is in {found.label()}, but earlier ones are in {earlier.label()}"
   }
 }
 
@@ -89,15 +90,14 @@ fn Listing.add_row(edit self, row: Row, schedule: Schedule) {
   }
 
   if low is some(floor) and high is some(ceiling) and floor > ceiling { fail Problem.min_above_max }
-  @note_currency(unicode.upper(cell(row, "currency")))
+  @note_currency(currency.from_name(cell(row, "currency")))
   (employer, location) = (cell(row, "employer"), cell(row, "location"))
   @ads.push(Ad { role, employer, location, range: Range { low, high } })
 }
 
-fn Listing.note_currency(edit self, currency: Str) {
-  if currency.is_empty() or currency == @currency { return }
-  if not @currency.is_empty() { fail Problem.mixed_currencies(@currency, currency) }
-  @currency = currency
+fn Listing.note_currency(edit self, found: Currency) {
+  @currency =
+    currency.in_common(@currency, found) else fail Problem.mixed_currencies(@currency, found)
 }
 
 fn cell(row: Row, column: Str) -> Text { spelling.visible(as_written(row, column)) }

@@ -20,7 +20,7 @@ test "a zero is no limit, and an ad with no limits is counted and left out" {
 
 test "a blank currency is taken to match" {
   listing = read_rows("a,,1,2,year,\na,,1,2,year,eur\na,,1,2,year,\na,,1,2,year,EUR\n")
-  expect listing.ads.size == 4 and listing.currency == "EUR"
+  expect listing.ads.size == 4 and listing.currency == :named("EUR")
 }
 
 test "columns are found by name, and cells are tidied" {
@@ -37,7 +37,7 @@ test "a mistake is refused with its line" {
     ("a,x,1,2,,", Problem.not_a_period("")),
     ("a,x,0.1,2,year,", Problem.refused(:out_of_range("0.1"))),
     ("a,x,3,2,year,", Problem.min_above_max),
-    ("a,x,1,2,year,eur", Problem.mixed_currencies("USD", "EUR")),
+    ("a,x,1,2,year,eur", Problem.mixed_currencies(:named("USD"), :named("EUR"))),
   )
   _ = read_rows("a,x,1,2,year,usd\n{row}\n") catch Invalid(invalid) {
     expect invalid == Invalid { line: 3, problem }
@@ -77,7 +77,7 @@ test "other columns change nothing, wherever they are" (others: List<(Place, Oth
 
   ad = Ad { role: "Cook", employer: "Inn", location: "Oslo", range: Range { low: 5, high: 6 } }
   expect read("{headings.join(",")}\n{cells.join(",")}\n", Schedule {})
-    == Listing { ads: [ad], currency: "NOK" }
+    == Listing { ads: [ad], currency: :named("NOK") }
 }
 
 test "a column that's used may not be repeated" {

@@ -1,5 +1,6 @@
 // Everything that's reported about the ads, before it's put into words or drawn.
 import ./ads { Listing }
+import ./currency { Currency }
 import ./estimate { Estimate }
 import ./median { Median, median_of }
 import ./pay { Pay, Schedule }
@@ -12,7 +13,7 @@ pub data Comparison {
   offer: Pay?,
   repostings: Int,
   without_pay: Int,
-  currency: Text,
+  currency: Currency,
   schedule: Schedule,
 }
 

@@ -58,7 +58,7 @@ pub fn percent_text(part: Int, total: Int) -> Text {
 
 // Says what the figures are, and what was left out of them.
 pub fn basis_text(comparison: Comparison) -> Text {
-  currency = if comparison.currency.is_empty() { "" } else { " in {comparison.currency}" }
+  currency = if comparison.currency is :named(name) { " in {name}" } else { "" }
   hours = comparison.schedule.hours.text().without_trailing_zeros()
   weeks = comparison.schedule.weeks.text().without_trailing_zeros()
   distinct = comparison.rows.sum(row => row.ad_count()).with_noun("distinct ad", "distinct ads")
