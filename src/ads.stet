@@ -1,7 +1,9 @@
 // Reads job ads from CSV.
 import csv
+import unicode
 import ./currency { Currency }
 import ./pay { Pay, Period, Range, Schedule }
+import ./reading { Reading }
 import ./spelling
 
 pub data Ad { role: Text, employer: Text, location: Text, range: Range }
@@ -10,7 +12,13 @@ pub data Listing {
   ads: List<Ad> = [],
   without_pay: Int = 0,  // How many rows gave no figure, and so aren't in `ads`.
   currency: Currency = :unstated,
+  is_worded: Bool = false,    // Whether pay came from a column of text.
+  entries: List<Entry> = [],  // If so, every row in order. The paid ones are those in `ads`.
 }
+
+pub data Entry { line: Int, text: Text, reading: Reading }
+
+pub fn Listing.unread_count(self) -> Int { @entries.count(entry => entry.reading is :unread(_)) }
 
 pub data Invalid { line: Int, problem: Problem }
 
@@ -21,6 +29,7 @@ pub type Problem =
   | not_a_period(Text)
   | min_above_max
   | mixed_currencies(Currency, Currency)
+  | two_currencies(Currency, Currency)
 
 pub fn Problem.message(self) -> Text {
   match self {
@@ -31,18 +40,25 @@ pub fn Problem.message(self) -> Text {
     :min_above_max => "min is above max"
     :mixed_currencies(earlier, found) =>
       "this ad is in {found.label()}, but earlier ones are in {earlier.label()}"
+    :two_currencies(first, second) => "this ad is in both {first.label()} and {second.label()}"
   }
 }
 
-const required_columns: List<Text> = ["role", "employer", "min", "max", "per"]
-const optional_columns: List<Text> = ["location", "currency"]
+fn required_columns(pay_heading: Text?) -> List<Text> {
+  heading = pay_heading else return ["role", "employer", "min", "max", "per"]
+  ["role", "employer", heading]
+}
 
-data Row { headings: [Text], cells: [Text] }
+const optional_columns: List<Text> = ["per", "location", "currency"]
 
-pub fn read(text: Str, schedule: Schedule) -> Listing {
+data Row { line: Int, headings: [Text], cells: [Text] }
+
+// With a `pay_column`, pay is read from its text in place of `min` and `max`.
+pub fn read(text: Str, schedule: Schedule, pay_column: Text? = none) -> Listing {
+  pay_heading = pay_column.map(name => as_heading(name))
   var reader = csv.reader(text, ',')
-  headings = read_headings(edit reader)
-  var listing = Listing {}
+  headings = read_headings(edit reader, required_columns(pay_heading))
+  var listing = Listing { is_worded: pay_heading is not none }
   while reader.next() {
     if reader.row.size != headings.size {
       fail csv.ParseError { line: reader.line, kind: :wrong_cell_count }
@@ -50,24 +66,28 @@ pub fn read(text: Str, schedule: Schedule) -> Listing {
 
     // Spreadsheets export their empty rows as a line of commas.
     if reader.row.all(text_in_cell => spelling.visible(text_in_cell).is_empty()) { continue }
-    row = Row { headings, cells: reader.row }
-    listing.add_row(row, schedule) catch problem { fail Invalid { line: reader.line, problem } }
+    row = Row { line: reader.line, headings, cells: reader.row }
+    listing.add_row(row, pay_heading, schedule) catch problem {
+      fail Invalid { line: row.line, problem }
+    }
   }
 
   listing
 }
 
+fn as_heading(name: Str) -> Text { unicode.lower(spelling.visible(name)) }
+
 // Columns that aren't used may share a name, which `csv.named_reader` would refuse.
-fn read_headings(edit reader: csv.Reader) -> List<Text> {
+fn read_headings(edit reader: csv.Reader, required: List<Text>) -> List<Text> {
   _ = reader.next()
-  headings = reader.row.map(heading => spelling.visible(heading).lower_ascii())
-  for name in required_columns + optional_columns {
+  headings = reader.row.map(heading => as_heading(heading))
+  for name in required + optional_columns {
     if headings.count(heading => heading == name) > 1 {
       fail csv.ParseError { line: reader.line, kind: :duplicate_column }
     }
   }
 
-  for name in required_columns {
+  for name in required {
     if not headings.has(name) {
       fail Invalid { line: reader.line, problem: :missing_column(name) }
     }
@@ -76,12 +96,15 @@ fn read_headings(edit reader: csv.Reader) -> List<Text> {
   headings
 }
 
-fn Listing.add_row(edit self, row: Row, schedule: Schedule) {
+fn Listing.add_row(edit self, row: Row, pay_heading: Text?, schedule: Schedule) {
   if cell(row, "role").is_empty() { fail Problem.no_role }
+  match pay_heading {
+    some(heading) => @add_worded(row, cell(row, heading), schedule)
+    none => @add_split(row, schedule)
+  }
+}
 
-  // The role is shown, and some scripts need unseen joiners to be spelled right.
-  role = spelling.single_spaced(as_written(row, "role"))
-
+fn Listing.add_split(edit self, row: Row, schedule: Schedule) {
   low = read_limit(row, "min", schedule)
   high = read_limit(row, "max", schedule)
   if low is none and high is none {
@@ -91,8 +114,42 @@ fn Listing.add_row(edit self, row: Row, schedule: Schedule) {
 
   if low is some(floor) and high is some(ceiling) and floor > ceiling { fail Problem.min_above_max }
   @note_currency(currency.from_name(cell(row, "currency")))
-  (employer, location) = (cell(row, "employer"), cell(row, "location"))
-  @ads.push(Ad { role, employer, location, range: Range { low, high } })
+  @ads.push(ad_for(row, Range { low, high }))
+}
+
+fn Listing.add_worded(edit self, row: Row, text: Str, schedule: Schedule) {
+  per = cell(row, "per")
+  meaning = reading.read(text, per, schedule) catch reading.NotAPeriod(_) {
+    fail Problem.not_a_period(per)
+  }
+
+  match meaning {
+    :paid(range, currencies) => {
+      @note_currency(one_currency(currencies + [cell(row, "currency")]))
+      @ads.push(ad_for(row, range))
+    }
+    :no_pay => @without_pay += 1
+    :unread(_) => {}
+  }
+
+  @entries.push(Entry { line: row.line, text, reading: meaning })
+}
+
+fn ad_for(row: Row, range: Range) -> Ad {
+  // The role is shown, and some scripts need unseen joiners to be spelled right.
+  role = spelling.single_spaced(as_written(row, "role"))
+  Ad { role, employer: cell(row, "employer"), location: cell(row, "location"), range }
+}
+
+// Returns the currency that all of one ad's signs and names stand for.
+fn one_currency(spellings: [Text]) -> Currency {
+  var common = Currency.unstated
+  for text in spellings {
+    found = currency.from_sign_or_name(text)
+    common = currency.in_common(common, found) else fail Problem.two_currencies(common, found)
+  }
+
+  common
 }
 
 fn Listing.note_currency(edit self, found: Currency) {

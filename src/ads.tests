@@ -90,3 +90,50 @@ test "a row has to have a cell for each column" {
   row = each("a,x,1,2,year", "a,x,1,2,year,,", "a,x,1,000,2,year,usd")
   expect read_rows("{row}\n") fails csv.ParseError { line: 2, kind: :wrong_cell_count }
 }
+
+fn read_worded(text: Str, column: Str = "salary") -> Listing { read(text, Schedule {}, column) }
+
+test "the column of text is found like any other, and min and max are then ignored" {
+  text = "role,employer,min,MIN, Pay\u{a0} \u{200b}ANNONCÉ\na,b,n/a,1,\" 60k\u{200b}\n+\"\n"
+  listing = read_worded(text, each("pay annoncé", " PAY  ANNONCÉ"))
+  expect listing.ads.map(ad => ad.range) == [Range { low: 60_000, high: none }]
+  expect listing.entries.map(entry => (entry.line, entry.text)) == [(2, "60k +")]
+}
+
+test "the column of text is required, and neither it nor per may be repeated" {
+  expect read_worded(header) fails Invalid { line: 1, problem: :missing_column("salary") }
+  expect read_worded("role,employer,salary,per,{each("Salary", "per")}\n") fails csv.ParseError {
+    line: 1,
+    kind: :duplicate_column,
+  }
+}
+
+const worded_header = "role,employer,salary,per,currency\n"
+
+test "beside worded pay, other mistakes are still refused with their line" {
+  (usd, gbp) = (Currency.named("USD"), Currency.named("GBP"))
+  (row, problem) = each(
+    (",x,60k OTE,,", Problem.no_role),
+    ("a,x,60k,fortnight,", Problem.not_a_period("fortnight")),
+    ("a,x,£60k,,", Problem.mixed_currencies(:dollars, gbp)),
+    ("a,x,60k,,gbp", Problem.mixed_currencies(:dollars, gbp)),
+    ("a,x,$60k - £70k,,", Problem.two_currencies(:dollars, gbp)),
+    ("a,x,£60k,,usd", Problem.two_currencies(gbp, usd)),
+  )
+  _ = read_worded("{worded_header}a,x,$50k,,\n{row}\n") catch Invalid(invalid) {
+    expect invalid == Invalid { line: 3, problem }
+    return
+  }
+
+  expect false
+}
+
+test "only the ads that are read set the currency, by their text or their column" {
+  (rows, expected) = each(
+    ("a,,$50k,,\na,,50k,,$\n", Currency.dollars),
+    ("a,,$50k,,\na,,CAD 50k,,\na,,$50k,,\n", Currency.named("CAD")),
+    ("a,,£50k,,£\na,,50k,,gbp\n", Currency.named("GBP")),
+    ("a,,€50k,,\na,,£50k OTE,,USD\na,,£5,,\na,,$0,,NOK\n", Currency.named("EUR")),
+  )
+  expect read_worded(worded_header + rows).currency == expected
+}

@@ -13,6 +13,7 @@ pub data Comparison {
   offer: Pay?,
   repostings: Int,
   without_pay: Int,
+  unread: Int?,  // This is none unless pay was worded.
   currency: Currency,
   schedule: Schedule,
 }
@@ -55,6 +56,7 @@ pub fn compare(listing: Listing, schedule: Schedule, offer: Pay?) -> Comparison 
     offer,
     repostings: listing.ads.size - distinct.size,
     without_pay: listing.without_pay,
+    unread: if listing.is_worded { listing.unread_count() } else { none },
     currency: listing.currency,
     schedule,
   }

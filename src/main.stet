@@ -12,6 +12,7 @@ import ./summary
 // Estimates each role's yearly pay from a CSV file of job ads, and draws the roles as ridges.
 data Options {
   file: cli.FileOrDash?,                 // has the columns role, employer, min, max and per
+  pay_column: Text?,                     // read pay from this column's text, not min and max
   offer: Text?,                          // your own offer, such as 95k or 48/hour
   out: cli.File?,                        // save to this file in place of printing
   table: Bool,                           // write a table of text in place of the SVG
@@ -21,23 +22,27 @@ data Options {
 }
 
 Options is cli.Cli {
-  file as "FILE", offer as "--offer PAY", out as "-o --out FILE"
+  file as "FILE", pay_column as "--pay COLUMN", offer as "--offer PAY", out as "-o --out FILE"
 }
 
 // The ways that a run can fail. Each one holds the message for the user.
 type Failure = invalid_ads(Text) | cannot_start(Text) | write_failed(Text)
 
-fn read_listing(bytes: [u8], schedule: pay.Schedule) -> ads.Listing {
+fn read_listing(bytes: [u8], schedule: pay.Schedule, pay_column: Text?) -> ads.Listing {
   text = bytes.utf8() else fail Failure.invalid_ads("the ads aren't in UTF-8")
-  listing = ads.read(text, schedule) catch e {
+  ads.read(text, schedule, pay_column) catch e {
     fail Failure.invalid_ads(match e {
       ads.Invalid(invalid) => "line {invalid.line}: {invalid.problem.message()}"
       csv.ParseError(error) => "{error}"
     })
   }
+}
 
-  if listing.ads.is_empty() { fail Failure.invalid_ads("no ad gives any pay") }
-  listing
+fn name_unread(listing: ads.Listing) {
+  for entry in listing.entries {
+    :unread(reason) = entry.reading else continue
+    warn("line {entry.line}: \"{entry.text}\" is unread: {reason.message()}")
+  }
 }
 
 fn read_offer(text: Str, schedule: pay.Schedule) -> pay.Pay {
@@ -67,7 +72,8 @@ fn run(options: Options) {
 
   // The ads and the offer are both converted by the schedule that the command line gives.
   claim before comparison.compare(listing, schedule, _) {
-    schedule == asked and any ads.read(_, used) returned read { used == asked and read == listing }
+    schedule == asked
+      and any ads.read(_, used, _) returned read { used == asked and read == listing }
   }
 
   claim before comparison.compare(_, _, offer) {
@@ -83,7 +89,9 @@ fn run(options: Options) {
   offer = options.offer.map(text => read_offer(text, schedule))
   (file, out) = (options.file?.path(), options.out?.path())
   bytes = io.reader_or_stdin(file).read_all() catch e { fail Failure.cannot_start("{e}") }
-  listing = read_listing(bytes, schedule)
+  listing = read_listing(bytes, schedule, options.pay_column)
+  name_unread(listing)
+  if listing.ads.is_empty() { fail Failure.invalid_ads("no ad gives any pay") }
   if out is some(target) { refuse_to_overwrite(file, bytes, target) }
 
   compared = comparison.compare(listing, schedule, offer)
@@ -96,8 +104,11 @@ fn run(options: Options) {
   io.save_or_print(out, add => add(output)) catch e { fail Failure.write_failed("{e}") }
 }
 
+fn warn(message: Str) { Log.line("ridgelines: {system.unquoted_line(message)}") }
+
 fn report_error(exit_code: u8, message: Str) -> u8 {
-  io.report(exit_code, "ridgelines: {system.unquoted_line(message)}")
+  warn(message)
+  exit_code
 }
 
 fn main() -> u8 {

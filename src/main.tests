@@ -507,3 +507,73 @@ test "other amounts with three decimals are still read, in the ads and the offer
       """
   })
 }
+
+test "worded pay is compared, and an unread ad is named and counted" with scenarios {
+  input = """
+    role,employer,salary
+    Analyst,Alder,"£52,000 a year"
+    Analyst,Alder,£25/hr
+    Analyst,Birch,£40k + benefits
+    Analyst,Cedar,"£5,000 per month"
+    Sales,Alder,£60-80k+
+    Sales,Birch,"From £70,000"
+    Sales,Cedar,$150k OTE
+    Cook,Dune,Competitive
+    Cook,Elm,
+    Cook,Fir,Up to £15 an hour
+    """
+  basis = "Yearly pay in GBP from 6 distinct ads, at 40 hours a week for 52 weeks. "
+    + "Left out: 1 reposting, 2 ads with no pay and 1 ad with unread pay."
+  stderr = "ridgelines: line 8: \"$150k OTE\" is unread: didn't expect \"OTE\"\n"
+  with_tool(() => {
+    stdout = """
+      Role     Ads        Median  The ads allow a median of  55,000 beats  The ads allow it to beat
+      Sales      2  undetermined  at least 60,000                      0%  0%
+      Analyst    3        52,000  exactly 52,000                      67%  67%
+      Cook       1  undetermined  at most 31,200                     100%  100%
+
+      {basis}
+
+      """
+    expect run_command("--pay salary --table --offer 55k", input: input)
+      == CommandResult { stdout, stderr }
+
+    drawn = run_command("--pay salary", input: input)
+    expect drawn.stdout.contains(">{basis}<") and drawn.stderr == stderr
+  })
+}
+
+test "a bare $ names no currency, and unread ads are counted even if there are none"
+    with scenarios {
+  input = "role,employer,salary\nCook,Alder,$20 an hour\nNurse,Birch,$90k\n"
+  with_tool(() => {
+    expect run_command("--pay salary --table", input: input).stdout == """
+      Role   Ads  Median  The ads allow a median of
+      Nurse    1  90,000  exactly 90,000
+      Cook     1  41,600  exactly 41,600
+
+      Yearly pay from 2 distinct ads, at 40 hours a week for 52 weeks. Left out: 0 repostings, 0 ads with no pay and 0 ads with unread pay.
+
+      """
+  })
+}
+
+test "two currencies stop a run on worded pay" with scenarios {
+  input = "role,employer,salary,currency\nCook,Alder,$20 an hour,\nCook,Birch,$45k,CAD\nCook,Cedar,€40k,\n"
+  with_tool(() => {
+    expect run_command("--pay salary --table", input: input)
+      == refusal(1, "line 4: this ad is in EUR, but earlier ones are in CAD")
+    expect run_command("--pay salary", input: "role,employer,salary\nCook,,$45k GBP\n")
+      == refusal(1, "line 2: this ad is in both $ and GBP")
+  })
+}
+
+test "unread ads are named even if no ad has pay, with no control characters" with scenarios {
+  with_tool(() => {
+    result = run_command("--pay salary", input: "role,employer,salary\nCook,,9\u{1b}\nCook,,\n")
+    expect result.exit_code == 1 and result.stdout.is_empty()
+    [unread, stop] = result.stderr.lines() else panic("two lines")
+    expect unread.starts_with("ridgelines: line 2: \"9") and not unread.contains("\u{1b}")
+    expect stop == "ridgelines: no ad gives any pay"
+  })
+}

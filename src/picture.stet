@@ -36,7 +36,7 @@ pub fn as_svg(comparison: Comparison, title: Str) -> Text {
   gutter = gutter_width(comparison.rows)
   left = margin + label_width(comparison.rows) + gutter
   right = gutter + margin + if comparison.offer is none { 0.0 } else { standing_width }
-  width = px(max(left + axis.width + right, margin + title_width(title) + margin))
+  width = px(max(left + axis.width + right, margin + header_width(comparison, title) + margin))
   footer = footer_height + if comparison.offer is none { 0.0 } else { line_height }
   height = px(header_height + bottom + footer)
   rows = List.filled_by(comparison.rows.size, at => draw_row(comparison.rows[at], plan, at, gutter))
@@ -183,7 +183,13 @@ fn label_width(rows: [Row]) -> F64 {
   widest
 }
 
-fn title_width(title: Str) -> F64 { 16.0 * F64(unicode.display_width(title)) }
+fn header_width(comparison: Comparison, title: Str) -> F64 {
+  title_width = 16.0 * F64(unicode.display_width(title))
+  if comparison.unread is none { return title_width }
+
+  // The count of unread ads can make the line under the title wider than the plot.
+  max(title_width, 6.5 * F64(unicode.display_width(wording.basis_text(comparison))))
+}
 
 // The arrows run into a gutter on each side of the plot. It holds their labels, which a ridge could
 // otherwise be painted over.

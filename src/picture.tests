@@ -419,3 +419,16 @@ test "without an offer, neither the rows nor the key mention one" {
   svg = as_svg(comparison_of([[between(50_000, 90_000)]]), "")
   expect not svg.contains("beats") and not svg.contains("%)<")
 }
+
+test "the count of what was left out isn't cut off, however large it is" {
+  var compared = comparison_of([[exactly(50_000)]])
+  count = each(0, 1_000_000)
+  compared.currency = :named("GBP")
+  compared.repostings = count
+  compared.without_pay = count
+  compared.unread = count
+  svg = as_svg(compared, "")
+  basis = text_between(svg, "y=\"68\">", "<") else ""
+  expect basis.ends_with(" with unread pay.")
+  expect margin + text_width(basis, 12.0) <= attributes(svg, "<svg", "width")[0]
+}

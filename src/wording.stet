@@ -62,10 +62,15 @@ pub fn basis_text(comparison: Comparison) -> Text {
   hours = comparison.schedule.hours.text().without_trailing_zeros()
   weeks = comparison.schedule.weeks.text().without_trailing_zeros()
   distinct = comparison.rows.sum(row => row.ad_count()).with_noun("distinct ad", "distinct ads")
-  repostings = comparison.repostings.with_noun("reposting", "repostings")
-  without_pay = comparison.without_pay.with_noun("ad", "ads")
   "Yearly pay{currency} from {distinct}, at {hours} hours a week for {weeks} weeks. "
-    + "Left out: {repostings} and {without_pay} with no pay."
+    + "Left out: {left_out_text(comparison)}."
+}
+
+fn left_out_text(comparison: Comparison) -> Text {
+  repostings = comparison.repostings.with_noun("reposting", "repostings")
+  without_pay = "{comparison.without_pay.with_noun("ad", "ads")} with no pay"
+  unread = comparison.unread else return "{repostings} and {without_pay}"
+  "{repostings}, {without_pay} and {unread.with_noun("ad", "ads")} with unread pay"
 }
 
 test "an estimate is rounded, but never to a figure that the ads rule out" {
