@@ -4,6 +4,7 @@ import csv
 import io
 import system
 import ./ads
+import ./checklist
 import ./comparison
 import ./pay
 import ./picture
@@ -16,10 +17,13 @@ data Options {
   offer: Text?,                          // your own offer, such as 95k or 48/hour
   out: cli.File?,                        // save to this file in place of printing
   table: Bool,                           // write a table of text in place of the SVG
+  list: Bool,                            // write how each ad's --pay text was read instead
   title: Text = "What the job ads pay",  // the heading of the SVG
   hours: pay.Hours = 40,                 // paid hours in a week
   weeks: pay.Weeks = 52,                 // paid weeks in a year
 }
+  where not list or pay_column is not none, "--list needs --pay",
+    not (list and table), "--list can't go with --table"
 
 Options is cli.Cli {
   file as "FILE", pay_column as "--pay COLUMN", offer as "--offer PAY", out as "-o --out FILE"
@@ -91,14 +95,14 @@ fn run(options: Options) {
   bytes = io.reader_or_stdin(file).read_all() catch e { fail Failure.cannot_start("{e}") }
   listing = read_listing(bytes, schedule, options.pay_column)
   name_unread(listing)
-  if listing.ads.is_empty() { fail Failure.invalid_ads("no ad gives any pay") }
+  if listing.ads.is_empty() and not options.list { fail Failure.invalid_ads("no ad gives any pay") }
   if out is some(target) { refuse_to_overwrite(file, bytes, target) }
 
-  compared = comparison.compare(listing, schedule, offer)
-  output = if options.table {
-    summary.as_table(compared)
+  output = if options.list {
+    checklist.as_table(listing)
   } else {
-    picture.as_svg(compared, options.title)
+    compared = comparison.compare(listing, schedule, offer)
+    if options.table { summary.as_table(compared) } else { picture.as_svg(compared, options.title) }
   }
 
   io.save_or_print(out, add => add(output)) catch e { fail Failure.write_failed("{e}") }

@@ -97,6 +97,17 @@ pub fn without_repostings(postings: [Ad]) -> List<Ad> {
   distinct
 }
 
+// For each ad, returns where its job was first posted, or none if it isn't a reposting.
+pub fn first_postings(postings: [Ad]) -> List<Int?> {
+  var first_at = Map<Job, Int>(), originals = List<Int?>()
+  for at, ad in postings {
+    first = first_at.get_or_insert(job_of(ad), at)
+    originals.push(if first == at or ad.employer.is_empty() { none } else { first })
+  }
+
+  originals
+}
+
 // The pay of each ad for this role, in the ads' order.
 pub spec fn ranges_for(all_ads: [Ad], name: Text) -> [Range] {
   all_ads.filter(ad => is_same_name(ad.role, name)).map(ad => ad.range)

@@ -30,6 +30,14 @@ test "exactly the ads that repeat an earlier one are removed" (postings: List<Po
   expect without_repostings(postings.map(posting => posting.ad())) == expected
 }
 
+test "a reposting points to the first ad that it repeats" (postings: List<Posting>) {
+  expected = List.filled_by(postings.size, at => {
+    postings[..at].find_where(earlier => postings[at].repeats(earlier))
+  })
+
+  expect first_postings(postings.map(posting => posting.ad())) == expected
+}
+
 test "every ad goes to its own role, however that's spelled" (postings: List<Posting>) {
   var expected = List<Role>()
   for at, first in postings {

@@ -14,8 +14,10 @@ pub fn median_text(median: Median) -> Text {
   "about {(if is_allowed { rounded } else { figure }).with_commas()}"
 }
 
-pub fn limits_text(median: Median) -> Text {
-  match (median.at_least, median.at_most) {
+pub fn limits_text(median: Median) -> Text { range_text(median.at_least, median.at_most) }
+
+pub fn range_text(at_least: Pay?, at_most: Pay?) -> Text {
+  match (at_least, at_most) {
     (some(low), some(high)) if low == high => "exactly {low.with_commas()}"
     (some(low), some(high)) => "{low.with_commas()} to {high.with_commas()}"
     (some(low), none) => "at least {low.with_commas()}"
