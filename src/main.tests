@@ -753,3 +753,92 @@ test "the list is saved like the picture, and never over the ads" with scenarios
     expect read_file("worded.csv") == input
   })
 }
+
+// X and Y stand for the two figures, and P for the period.
+table Wording  | text: Str                | min: Str | max: Str {
+  exact        | "XP"                     | "X"      | "X"
+  with_bonus   | "$XP + bonus"            | "X"      | "X"
+  dashed       | "$XP – $YP"              | "X"      | "Y"
+  from_to      | "From X to Y USDP DOE"   | "X"      | "Y"
+  between      | "between $X and $YP"     | "X"      | "Y"
+  open_range   | "X-Y+P plus tips"        | "X"      | ""
+  open_figure  | "XP+ + equity"           | "X"      | ""
+  starting     | "Starting at $XP"        | "X"      | ""
+  zero_ceiling | "X - 0P"                 | "X"      | ""
+  ceiling      | "Up TO Y$P + commission" | ""       | "Y"
+  zero_floor   | "$0 - $YP"               | ""       | "Y"
+  vague        | "Competitive"            | ""       | ""
+  unread       | "$XP OTE"                | ""       | ""
+}
+
+table Rate | x: Str     | y: Str   | words: Str  | per: Str {
+  hourly   | "25"       | "37.125" | "/hr"       | "hour"
+  daily    | "200"      | "410.50" | " a day"    | "day"
+  weekly   | "1,000"    | "1.5k"   | " weekly"   | "week"
+  monthly  | "4000"     | "6,500"  | " per mo"   | "month"
+  yearly   | "52k"      | "78,000" | " annually" | "year"
+  guessed  | "48,000.4" | "120K"   | ""          | "year"
+}
+
+data WordedAd { role: RoleName, employer: Name, wording: Wording, rate: Rate, uses_per: Bool }
+type WordedAds = List<WordedAd> where it.size <= 12
+
+fn WordedAd.fill(self, pattern: Str) -> Text {
+  period = if @uses_per { "" } else { @rate.words }
+  pattern.replace("X", @rate.x).replace("Y", @rate.y).replace("P", period)
+}
+
+fn WordedAd.line(self) -> Text {
+  per = if @uses_per { @rate.per } else { "" }
+  "{@role.text},{@employer.text},\"{@fill(@wording.text)}\",{per},USD\n"
+}
+
+fn WordedAd.line_split_by_hand(self) -> Text {
+  limits = "\"{@fill(@wording.min)}\",\"{@fill(@wording.max)}\""
+  "{@role.text},{@employer.text},{limits},{@rate.per},USD\n"
+}
+
+test "worded ads give what their limits would, and each is used or left out once" (
+  postings: WordedAds,
+) with scenarios {
+  readable = postings.filter(ad => ad.wording != :unread)
+  unread = postings.size - readable.size
+  worded = "role,employer,salary,per,currency\n" + postings.map(ad => ad.line()).join("")
+  split =
+    "role,employer,min,max,per,currency\n" + readable.map(ad => ad.line_split_by_hand()).join("")
+  with_tool(() => {
+    listed = run_command("--pay salary --list", input: worded)
+    rows = listed.stdout.lines()[1..]
+    expect rows.size == postings.size and listed.stderr.lines().size == unread
+    for at, ad in postings {
+      expect rows[at].trim_start().starts_with("{at + 2}  ")
+      expect listed.stderr.contains(" line {at + 2}: ") == (ad.wording == :unread)
+    }
+
+    if readable.all(ad => ad.wording == :vague) { return }
+    repostings = rows.count(row => row.contains("reposting of line"))
+    without_pay = postings.count(ad => ad.wording == :vague)
+    used = postings.size - repostings - without_pay - unread
+    for format in ["--table", ""] {
+      options = "--hours 37.5 --weeks 48 --offer 60k {format}"
+      result = run_command("--pay salary {options}", input: worded)
+      expect result.stderr == listed.stderr
+      expect without_counts(result.stdout)
+        == without_counts(run_command(options, input: split).stdout)
+    }
+
+    report = run_command("--pay salary --table", input: worded).stdout
+    expect report.contains(" from {used} distinct ad")
+    expect report.ends_with(
+      "Left out: {repostings.with_noun("reposting", "repostings")}, "
+        + "{without_pay.with_noun("ad", "ads")} with no pay and "
+        + "{unread.with_noun("ad", "ads")} with unread pay.\n"
+    )
+  })
+}
+
+// Cuts the sentence on what was left out, which is all that --pay changes.
+fn without_counts(output: Str) -> Text {
+  (before, some(counts)) = output.cut_text("Left out: ") else panic("the output has the counts")
+  "{before}{counts.cut('.').1 else ""}"
+}

@@ -21,3 +21,20 @@ test "$(grep -c '<circle' many.svg)" = 40
 printf 'role,employer,min,max,per\nAny,a,1,1000000000000,year\nAny,b,1,,year\nAny,c,,1,year\n' > wide.csv
 "$PROGRAM" wide.csv --offer 1000000000000 > wide.svg
 grep -qF '(1 to 1,000,000,000,000)' wide.svg
+
+# Of these 100,000 worded ads, every tenth is unread, and every tenth from the first has no pay.
+awk 'BEGIN {
+  print "role,employer,salary"
+  for (ad = 0; ad < 100000; ad++) {
+    low = 30000 + ad * 7919 % 40000
+    text = "From $" low " to $" low + ad * 104729 % 30000 " a year + benefits"
+    if (ad % 10 == 0) text = "Competitive"
+    if (ad % 10 == 9) text = text " OTE"
+    print "role " ad % 41 ",employer " ad "," text
+  }
+}' > worded.csv
+"$PROGRAM" worded.csv --pay salary --out worded.svg 2> unread.txt
+grep -qF 'from 80,000 distinct ads' worded.svg
+grep -qF '10,000 ads with no pay and 10,000 ads with unread pay' worded.svg
+test "$(grep -c 'OTE" is unread' unread.txt)" = 10000
+test "$("$PROGRAM" worded.csv --pay salary --list 2> unread.txt | wc -l)" = 100001
