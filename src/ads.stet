@@ -53,13 +53,29 @@ const optional_columns: List<Text> = ["per", "location", "currency"]
 
 data Row { line: Int, headings: [Text], cells: [Text] }
 
+// Each entry is an ad that's used, or is counted as having no pay or unread pay.
+spec fn is_accounted_for(listing: Listing) -> Bool {
+  listing.ads.size == listing.entries.count(entry => entry.reading is :paid(_, _))
+    and listing.without_pay == listing.entries.count(entry => entry.reading is :no_pay)
+    and listing.ads.size
+        + listing.without_pay
+        + listing.entries.count(entry => entry.reading is :unread(_))
+      == listing.entries.size
+}
+
 // With a `pay_column`, pay is read from its text in place of `min` and `max`.
 pub fn read(text: Str, schedule: Schedule, pay_column: Text? = none) -> Listing {
+  claim if succeeds { result.is_worded == (pay_column is not none) }
+  claim if succeeds and result.is_worded { is_accounted_for(result) }
+
   pay_heading = pay_column.map(name => as_heading(name))
   var reader = csv.reader(text, ',')
   headings = read_headings(edit reader, required_columns(pay_heading))
   var listing = Listing { is_worded: pay_heading is not none }
   while reader.next() {
+    invariant listing.is_worded == (pay_heading is not none)
+    invariant if listing.is_worded { is_accounted_for(listing) }
+
     if reader.row.size != headings.size {
       fail csv.ParseError { line: reader.line, kind: :wrong_cell_count }
     }
@@ -97,6 +113,11 @@ fn read_headings(edit reader: csv.Reader, required: List<Text>) -> List<Text> {
 }
 
 fn Listing.add_row(edit self, row: Row, pay_heading: Text?, schedule: Schedule) {
+  claim @is_worded == old @is_worded
+  claim if succeeds and pay_heading is not none and is_accounted_for(old self) {
+    is_accounted_for(self) and @entries.size == (old @entries).size + 1
+  }
+
   if cell(row, "role").is_empty() { fail Problem.no_role }
   match pay_heading {
     some(heading) => @add_worded(row, cell(row, heading), schedule)

@@ -40,6 +40,10 @@ pub fn compare(listing: Listing, schedule: Schedule, offer: Pay?) -> Comparison 
   claim every row in result.rows { row.median == median_of(row.estimate) }
   claim result.offer == offer
 
+  // The ads that were left out are counted as they were read.
+  claim result.without_pay == listing.without_pay
+  claim if listing.is_worded { result.unread == listing.unread_count() }
+
   distinct = roles.without_repostings(listing.ads)
   groups = roles.group(distinct)
   unsorted = groups.map(role => row_for(role))

@@ -89,6 +89,13 @@ fn run(options: Options) {
     if path is some(target) { refuse_to_overwrite(out: target) returned _ }
   }
 
+  // Nothing is written until the unread ads have been named.
+  claim before io.save_or_print(_, _) {
+    any name_unread(named) returned _ {
+      any ads.read(_, _, _) returned read { read == named }
+    }
+  }
+
   schedule = pay.Schedule { hours: options.hours, weeks: options.weeks }
   offer = options.offer.map(text => read_offer(text, schedule))
   (file, out) = (options.file?.path(), options.out?.path())

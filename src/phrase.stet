@@ -57,7 +57,14 @@ const period_nouns: List<(Text, Period)> = [
   ("annum", :year),
 ]
 
+spec fn digits_in(text: Str) -> Int { text.bytes.count(byte => '0' <= byte <= '9') }
+
 pub fn read(text: Str) -> Phrase {
+  // No figure is skipped: every digit of the text is in one of the amounts.
+  claim if succeeds {
+    digits_in(text) == digits_in(result.first) + digits_in(result.second else "")
+  }
+
   lowered = text.lower_ascii()
   var reader = Reader { text, rest: lowered }
   opening = reader.eat_opening()
@@ -90,11 +97,16 @@ fn Reader.misfit(self) -> Misfit {
 }
 
 fn Reader.eat(edit self, word: Str) -> Bool {
+  claim if digits_in(word) == 0 { digits_in(@rest) == digits_in(old @rest) }
+  claim result or @rest == old @rest
+
   @rest = @rest.trim_start().strip_prefix(word) else return false
   true
 }
 
 fn Reader.eat_any(edit self, words: [Text]) -> Bool {
+  claim if words.all(word => digits_in(word) == 0) { digits_in(@rest) == digits_in(old @rest) }
+
   for word in words {
     if @eat(word) { return true }
   }
@@ -110,6 +122,8 @@ fn Reader.eat_both(edit self, word: Str, next: Str) -> Bool {
 }
 
 fn Reader.eat_opening(edit self) -> Opening {
+  claim digits_in(@rest) == digits_in(old @rest)
+
   if @eat("from") { return :from }
   if @eat("between") { return :between }
   if @eat_both("starting", "at") or @eat_both("at", "least") { return :at_least }
@@ -118,6 +132,8 @@ fn Reader.eat_opening(edit self) -> Opening {
 
 // Returns the figure's amount, and notes its sign and its code.
 fn Reader.eat_figure(edit self) -> Text {
+  claim if succeeds { digits_in(result) + digits_in(@rest) == digits_in(old @rest) }
+
   var has_sign = false, has_code = false
   @eat_currencies(edit has_sign, edit has_code)
 
@@ -133,12 +149,16 @@ fn Reader.eat_figure(edit self) -> Text {
 
 // A figure has at most one sign and one code, in either order.
 fn Reader.eat_currencies(edit self, edit has_sign: Bool, edit has_code: Bool) {
+  claim digits_in(@rest) == digits_in(old @rest)
+
   if not has_sign { has_sign = @eat_currency(signs) }
   if not has_code { has_code = @eat_currency(codes) }
   if not has_sign { has_sign = @eat_currency(signs) }
 }
 
 fn Reader.eat_currency(edit self, names: [Text]) -> Bool {
+  claim if names.all(name => digits_in(name) == 0) { digits_in(@rest) == digits_in(old @rest) }
+
   for name in names {
     if @eat(name) {
       @currencies.push(name)
@@ -150,6 +170,8 @@ fn Reader.eat_currency(edit self, names: [Text]) -> Bool {
 }
 
 fn Reader.eat_period(edit self) -> Period? {
+  claim digits_in(@rest) == digits_in(old @rest)
+
   if @eat("annually") { return :year }
   for period in Period.all {
     if @eat(period.adjective) { return period }
@@ -168,6 +190,8 @@ fn Reader.eat_period(edit self) -> Period? {
 
 // The + of "60k+" leaves the pay open, and that of "60k + bonus" doesn't.
 fn Reader.eat_open_end(edit self) -> Bool {
+  claim digits_in(@rest) == digits_in(old @rest)
+
   start = @rest
   begins_extra = @eat_extra()
   @rest = start
@@ -175,6 +199,8 @@ fn Reader.eat_open_end(edit self) -> Bool {
 }
 
 fn Reader.eat_extra(edit self) -> Bool {
+  claim digits_in(@rest) == digits_in(old @rest)
+
   start = @rest
   if @eat("doe") or ((@eat("+") or @eat("plus")) and @eat_any(perks)) { return true }
   @rest = start

@@ -34,8 +34,29 @@ pub fn Reason.message(self) -> Text {
 // This is a mistake in the row, and not in its text.
 pub data NotAPeriod {}
 
+spec fn has_own_limits(range: Range, parts: Phrase, per: Str, schedule: Schedule) -> Bool {
+  period = parts.period else pay.read_period(per) else Period.year
+  last = parts.second else parts.first
+  low = pay.read_amount(with_shared_k(parts.first, last)) else return false
+  high = pay.read_amount(last) else return false
+  (parts.form == :ceiling or range.low == schedule.yearly(low, period))
+    and (parts.form == :floor or range.high == schedule.yearly(high, period))
+}
+
 // `per` is the row's own cell, which may be blank.
 pub fn read(text: Str, per: Str, schedule: Schedule) -> Reading {
+  // Open-ended wording never gains a limit.
+  claim if succeeds and result is :paid(range, _) {
+    if phrase.read(text) returns parts {
+      (parts.form != :floor or range.high is none) and (parts.form != :ceiling or range.low is none)
+    }
+  }
+
+  // Every other limit is its own figure, converted as it would be in `min` or `max`.
+  claim if succeeds and result is :paid(range, _) {
+    if phrase.read(text) returns parts { has_own_limits(range, parts, per, schedule) }
+  }
+
   if not text.chars.any(char => unicode.is_digit(char)) { return :no_pay }
   parts = phrase.read(text) catch misfit { return :unread(:misfit(misfit)) }
   range = range_of(parts, per, schedule) catch Reason(reason) { return :unread(reason) }

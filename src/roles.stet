@@ -97,10 +97,34 @@ pub fn without_repostings(postings: [Ad]) -> List<Ad> {
   distinct
 }
 
+spec fn is_first_posting(postings: [Ad], at: Int, original: Int?) -> Bool {
+  ad = postings.get(at) else return false
+  match original {
+    some(first) => 0 <= first < at
+      and not ad.employer.is_empty()
+      and is_same_job(postings[first], ad)
+      and every earlier in 0..first { not is_same_job(postings[earlier], ad) }
+    none => ad.employer.is_empty()
+      or every earlier in 0..at { not is_same_job(postings[earlier], ad) }
+  }
+}
+
 // For each ad, returns where its job was first posted, or none if it isn't a reposting.
 pub fn first_postings(postings: [Ad]) -> List<Int?> {
+  claim result.size == postings.size
+  claim every at in 0..postings.size { is_first_posting(postings, at, result[at]) }
+
   var first_at = Map<Job, Int>(), originals = List<Int?>()
   for at, ad in postings {
+    invariant originals.size == at
+    invariant every done in 0..at { is_first_posting(postings, done, originals[done]) }
+    invariant every job, place in first_at { 0 <= place < at and job_of(postings[place]) == job }
+    invariant every done in 0..at {
+      if job_of(postings[done]) returns job { first_at.get(job) is some(place) and place <= done }
+    }
+
+    invariant every done in postings[..at] { job_of(done) returns _ }
+
     first = first_at.get_or_insert(job_of(ad), at)
     originals.push(if first == at or ad.employer.is_empty() { none } else { first })
   }
