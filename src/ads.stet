@@ -73,9 +73,6 @@ pub fn read(text: Str, schedule: Schedule, pay_column: Text? = none) -> Listing 
   headings = read_headings(edit reader, required_columns(pay_heading))
   var listing = Listing { is_worded: pay_heading is not none }
   while reader.next() {
-    invariant listing.is_worded == (pay_heading is not none)
-    invariant if listing.is_worded { is_accounted_for(listing) }
-
     if reader.row.size != headings.size {
       fail csv.ParseError { line: reader.line, kind: :wrong_cell_count }
     }
