@@ -30,7 +30,7 @@
 - A first figure with a `k` of its own doesn't share the second's. One that shares it is read as if it had it, so "85.500-90k" starts at 85,500.
 - A period on a range's first figure alone, as in "$25/hr - $30", is unread.
 - With `--pay`, a row's `per` is only read, and so only checked, if the text has a figure above 0 and no period.
-- The Y of "X-Y+" isn't a limit, so 15,000, 1,000 and 5,000,000 don't apply to it. It still has to be a valid amount that isn't below X. Those three bounds apply to the rounded yearly limits.
+- The Y of "X-Y+" isn't a limit, so 15,000, 1,000 and 5,000,000 don't apply to it. It still has to be a valid amount, and either 0 or at least X. Those three bounds apply to the rounded yearly limits.
 - With `--pay`, a sign in the `currency` column means what it does in the text. That column doesn't bring in the bounds of 1,000 and 5,000,000.
 - A digit of any script counts as a digit, so "８０k" is unread and not an ad with no pay.
 - Unread ads are named once the whole file has been read, even if no ad has pay. A mistake in a row is reported alone, with `--list` too.
