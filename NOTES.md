@@ -1,8 +1,8 @@
 # Notes
 
 ## Open questions
-1. Should one ad that names two currencies, such as "$80k - £90k", or "£50k" beside a `currency` of USD, be left out as unread? It fits the forms and isn't in the ticket's list of unread pay, so for now it stops the run, as two currencies do.
-2. Should "from 60k+" be a floor? The ticket has "from X" and "X+", but not both at once, so for now it's unread.
+1. What should a quartile say if it falls in a tail, as both do for a role whose ads are all floors? The ticket words every quartile as a figure, but any figure there would give an open-ended ad a limit, against rule 3. For now it's "undetermined", and has no line in the picture.
+2. Should a quartile also be undetermined whenever the ads leave it open on one side, as a median is? The ticket defines it by the estimated weight, in which open-ended ads follow the others, so for now it has a figure unless it's in a tail. Three ads for "50k or more" and one for 50k to 60k have an undetermined median, but an upper quartile under 60,000.
 
 ## Rules that must always hold
 1. Every distinct ad counts the same, however wide its range, and only toward pay that it allows.
@@ -17,10 +17,12 @@
 10. Worded pay is read whole or not at all. No unknown word or spare figure is ever skipped.
 11. Worded pay gives the same figures and ridges as its limits would in `min`, `max` and `per`. Open-ended wording never gains a limit.
 12. Every ad is used or counted as left out, exactly once, and every unread one is named.
+13. The lower quartile is never above the upper, and an estimated median is never outside them.
+14. The table and the picture give the same quartiles, and `--quartiles` changes no other figure.
 
 ## Other rules
 - A `min` or `max` of 0 is no limit, as job boards export it. An ad with no limits is left out and counted, and so a role with only such ads isn't shown.
-- Any other mistake in a row, except unread pay, stops the run with its line number. So do two different currencies. A blank currency is taken to match, and that of an ad with no pay or unread pay doesn't count.
+- Any other mistake in a row, except unread pay, stops the run with its line number. So do two ads in different currencies. A blank currency is taken to match, and that of an ad with no pay or unread pay doesn't count.
 - A column that's used may not be repeated. Others may.
 - An amount has at most four decimals, and no currency sign unless it's in worded pay. Commas may only mark thousands, and `k` means a thousand.
 - A point may mark thousands if the amount is one to three digits (the first not 0), the point, and exactly three digits, with no `k`. So 85.125k, 85000.000 and 0.000 are read with decimals.
@@ -32,6 +34,8 @@
 - With `--pay`, a row's `per` is only read, and so only checked, if the text has a figure above 0 and no period.
 - The Y of "X-Y+" isn't a limit, so 15,000, 1,000 and 5,000,000 don't apply to it. It still has to be a valid amount, and either 0 or at least X. Those three bounds apply to the rounded yearly limits.
 - With `--pay`, a sign in the `currency` column means what it does in the text. That column doesn't bring in the bounds of 1,000 and 5,000,000.
+- With `--pay`, an ad with pay is unread if its own signs, codes and `currency` cell disagree. One whose figures leave no limit, such as "$0 GBP", still has no pay.
+- "From X+", "starting at X+" and "at least X+" are floors of X.
 - A digit of any script counts as a digit, so "８０k" is unread and not an ad with no pay.
 - Unread ads are named once the whole file has been read, even if no ad has pay. A mistake in a row is reported alone, with `--list` too.
 - The list and standard error show an ad's text on one line, with single spaces.
@@ -45,6 +49,8 @@
 - A nearly even split leaves it undetermined too. Take the lowest pay with 49% of the estimated weight below it and the highest with 51%, and move each within the median's limits. The split is nearly even if the higher is then more than 10% above the lower.
 - An undetermined median is ordered by its one limit, or the middle of its two, and comes last if it has none. Roles that tie keep the file's order.
 - An estimated median is shown to three digits, unless that would put it outside its limits.
+- The lower quartile is the lowest pay with at least a quarter of the estimated weight at or below it, and the upper the lowest with three quarters. An even split doesn't leave one undetermined: it's the gap's lower end.
+- The ads allow a quartile from that of their floors to that of their ceilings. It's worded within those limits as a median is within its own, and its line stands at the unrounded figure.
 - An offer beats only pay that's strictly lower. It surely beats an ad whose ceiling is below it, and may beat one that has no floor, or a floor below it.
 - The limits on what an offer beats are those two parts of the role's distinct ads, with the lower rounded down and the higher up. If both are the same ads, there's one figure, rounded as the estimate is.
 - The sharing stops after 1,000 rounds even if it hasn't settled.
