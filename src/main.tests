@@ -650,6 +650,30 @@ test "the list shows shared k's, open ends, extras and zeros" with scenarios {
   })
 }
 
+test "a floor may also end in a plus, but a ceiling may not" with scenarios {
+  input = """
+    role,employer,salary
+    Cook,,From $60k+
+    Cook,,Starting at $20+/hr
+    Cook,,At least $25/hr+ plus tips
+    Cook,,From $60k + bonus
+    Cook,,Up to $60k+
+    """
+  with_tool(() => {
+    result = run_command("--pay salary --list", input: input)
+    expect result.stdout == """
+      Line  Read as          Text
+         2  at least 60,000  From $60k+
+         3  at least 41,600  Starting at $20+/hr
+         4  at least 52,000  At least $25/hr+ plus tips
+         5  at least 60,000  From $60k + bonus
+         6  unread           Up to $60k+
+
+      """
+    expect result.exit_code == 0 and result.stderr.contains("line 6")
+  })
+}
+
 test "the list is written even if no ad has pay, and each unread one has its reason"
     with scenarios {
   input = """

@@ -30,7 +30,7 @@ table form_of(opening: Opening, has_second: Bool, has_plus: Bool) -> Form? {
   :bare                      | false | true  => :floor
   :bare or :from or :between | true  | false => :range
   :bare or :from or :between | true  | true  => :floor
-  :from or :at_least         | false | false => :floor
+  :from or :at_least         | false | _     => :floor
   :up_to                     | false | false => :ceiling
   _                          | _     | _     => none
 }

@@ -16,6 +16,9 @@ test "each form is read, whatever its case, its spaces and its extras" {
     ("starting at 60k", plain(:floor, "60k")),
     ("at least 60k", plain(:floor, "60k")),
     ("60k +", plain(:floor, "60k")),
+    ("from 60k +", plain(:floor, "60k")),
+    ("starting at 60k +", plain(:floor, "60k")),
+    ("at least 60k +", plain(:floor, "60k")),
     ("60k - 80k +", plain(:floor, "60k", "80k")),
     ("from 60k to 80k +", plain(:floor, "60k", "80k")),
     ("between 60k and 80k +", plain(:floor, "60k", "80k")),
@@ -92,7 +95,7 @@ test "text that doesn't fit says where it went wrong" {
     ("between 60k", Misfit.unknown_form),
     ("up to 60k+", Misfit.unknown_form),
     ("up to 60k - 80k", Misfit.unknown_form),
-    ("from 60k+", Misfit.unknown_form),
+    ("at least 60k - 80k+", Misfit.unknown_form),
     ("starting at 60k - 80k", Misfit.unknown_form),
     ("25/hr - 70k/yr", Misfit.periods_differ),
     ("25/hr - 30", Misfit.periods_differ),
