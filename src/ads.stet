@@ -29,7 +29,6 @@ pub type Problem =
   | not_a_period(Text)
   | min_above_max
   | mixed_currencies(Currency, Currency)
-  | two_currencies(Currency, Currency)
 
 pub fn Problem.message(self) -> Text {
   match self {
@@ -40,7 +39,6 @@ pub fn Problem.message(self) -> Text {
     :min_above_max => "min is above max"
     :mixed_currencies(earlier, found) =>
       "this ad is in {found.label()}, but earlier ones are in {earlier.label()}"
-    :two_currencies(first, second) => "this ad is in both {first.label()} and {second.label()}"
   }
 }
 
@@ -137,13 +135,13 @@ fn Listing.add_split(edit self, row: Row, schedule: Schedule) {
 
 fn Listing.add_worded(edit self, row: Row, text: Str, schedule: Schedule) {
   per = cell(row, "per")
-  meaning = reading.read(text, per, schedule) catch reading.NotAPeriod(_) {
+  meaning = reading.read(text, per, cell(row, "currency"), schedule) catch reading.NotAPeriod(_) {
     fail Problem.not_a_period(per)
   }
 
   match meaning {
-    :paid(range, currencies) => {
-      @note_currency(one_currency(currencies + [cell(row, "currency")]))
+    :paid(range, own_currency) => {
+      @note_currency(own_currency)
       @ads.push(ad_for(row, range))
     }
     :no_pay => @without_pay += 1
@@ -157,17 +155,6 @@ fn ad_for(row: Row, range: Range) -> Ad {
   // The role is shown, and some scripts need unseen joiners to be spelled right.
   role = spelling.single_spaced(as_written(row, "role"))
   Ad { role, employer: cell(row, "employer"), location: cell(row, "location"), range }
-}
-
-// Returns the currency that all of one ad's signs and names stand for.
-fn one_currency(spellings: [Text]) -> Currency {
-  var common = Currency.unstated
-  for text in spellings {
-    found = currency.from_sign_or_name(text)
-    common = currency.in_common(common, found) else fail Problem.two_currencies(common, found)
-  }
-
-  common
 }
 
 fn Listing.note_currency(edit self, found: Currency) {

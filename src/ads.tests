@@ -111,14 +111,12 @@ test "the column of text is required, and neither it nor per may be repeated" {
 const worded_header = "role,employer,salary,per,currency\n"
 
 test "beside worded pay, other mistakes are still refused with their line" {
-  (usd, gbp) = (Currency.named("USD"), Currency.named("GBP"))
+  gbp = Currency.named("GBP")
   (row, problem) = each(
     (",x,60k OTE,,", Problem.no_role),
     ("a,x,60k,fortnight,", Problem.not_a_period("fortnight")),
     ("a,x,£60k,,", Problem.mixed_currencies(:dollars, gbp)),
     ("a,x,60k,,gbp", Problem.mixed_currencies(:dollars, gbp)),
-    ("a,x,$60k - £70k,,", Problem.two_currencies(:dollars, gbp)),
-    ("a,x,£60k,,usd", Problem.two_currencies(gbp, usd)),
   )
   _ = read_worded("{worded_header}a,x,$50k,,\n{row}\n") catch Invalid(invalid) {
     expect invalid == Invalid { line: 3, problem }
@@ -134,6 +132,7 @@ test "only the ads that are read set the currency, by their text or their column
     ("a,,$50k,,\na,,CAD 50k,,\na,,$50k,,\n", Currency.named("CAD")),
     ("a,,£50k,,£\na,,50k,,gbp\n", Currency.named("GBP")),
     ("a,,€50k,,\na,,£50k OTE,,USD\na,,£5,,\na,,$0,,NOK\n", Currency.named("EUR")),
+    ("a,,$60k - £70k,,\na,,€50k,,\na,,£60k,,usd\n", Currency.named("EUR")),
   )
   expect read_worded(worded_header + rows).currency == expected
 }

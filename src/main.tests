@@ -558,13 +558,40 @@ test "a bare $ names no currency, and unread ads are counted even if there are n
   })
 }
 
-test "two currencies stop a run on worded pay" with scenarios {
+test "two ads in different currencies stop a run on worded pay" with scenarios {
   input = "role,employer,salary,currency\nCook,Alder,$20 an hour,\nCook,Birch,$45k,CAD\nCook,Cedar,€40k,\n"
   with_tool(() => {
     expect run_command("--pay salary --table", input: input)
       == refusal(1, "line 4: this ad is in EUR, but earlier ones are in CAD")
-    expect run_command("--pay salary", input: "role,employer,salary\nCook,,$45k GBP\n")
-      == refusal(1, "line 2: this ad is in both $ and GBP")
+  })
+}
+
+test "one ad in two currencies is unread, and the run goes on" with scenarios {
+  input = """
+    role,employer,salary,currency
+    Cook,,£50k,USD
+    Cook,,$50k GBP,
+    Cook,,40k EUR - 50k USD,
+    Cook,,$45k,CAD
+    Cook,,Competitive,EUR
+    """
+  stdout = """
+    Line  Read as         Text
+       2  unread          £50k
+       3  unread          $50k GBP
+       4  unread          40k EUR - 50k USD
+       5  exactly 45,000  $45k
+       6  no pay          Competitive
+
+    """
+  stderr = """
+    ridgelines: line 2: "£50k" is unread: it's in both GBP and USD
+    ridgelines: line 3: "$50k GBP" is unread: it's in both $ and GBP
+    ridgelines: line 4: "40k EUR - 50k USD" is unread: it's in both EUR and USD
+
+    """
+  with_tool(() => {
+    expect run_command("--pay salary --list", input: input) == CommandResult { stdout, stderr }
   })
 }
 

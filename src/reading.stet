@@ -1,5 +1,6 @@
 // Decides what an ad's worded pay means as yearly limits, or why it's left unread.
 import unicode
+import ./currency { Currency }
 import ./pay { Amount, Pay, Period, Range, Schedule }
 import ./phrase { Phrase }
 
@@ -10,7 +11,7 @@ const least_guessed_yearly = 15_000
 const least_plausible = 1000
 const most_plausible = 5_000_000
 
-pub type Reading = paid(range: Range, currencies: List<Text>) | no_pay | unread(Reason)
+pub type Reading = paid(range: Range, currency: Currency) | no_pay | unread(Reason)
 
 pub type Reason =
   | misfit(phrase.Misfit)
@@ -18,6 +19,7 @@ pub type Reason =
   | reversed
   | no_period
   | implausible(Pay)
+  | two_currencies(Currency, Currency)
 
 pub fn Reason.message(self) -> Text {
   match self {
@@ -28,6 +30,7 @@ pub fn Reason.message(self) -> Text {
       + "isn't taken to be yearly"
     :implausible(limit) => "{limit.with_commas()} a year isn't from "
       + "{least_plausible.with_commas()} to {most_plausible.with_commas()}"
+    :two_currencies(first, second) => "it's in both {first.label()} and {second.label()}"
   }
 }
 
@@ -43,8 +46,8 @@ spec fn has_own_limits(range: Range, parts: Phrase, per: Str, schedule: Schedule
     and (parts.form == :floor or range.high == schedule.yearly(high, period))
 }
 
-// `per` is the row's own cell, which may be blank.
-pub fn read(text: Str, per: Str, schedule: Schedule) -> Reading {
+// `per` and `currency_cell` are the row's own cells, which may be blank.
+pub fn read(text: Str, per: Str, currency_cell: Str, schedule: Schedule) -> Reading {
   // Open-ended wording never gains a limit.
   claim if succeeds and result is :paid(range, _) {
     if phrase.read(text) returns parts {
@@ -59,8 +62,21 @@ pub fn read(text: Str, per: Str, schedule: Schedule) -> Reading {
 
   if not text.chars.any(char => unicode.is_digit(char)) { return :no_pay }
   parts = phrase.read(text) catch misfit { return :unread(:misfit(misfit)) }
-  range = range_of(parts, per, schedule) catch Reason(reason) { return :unread(reason) }
-  :paid(range else return :no_pay, parts.currencies)
+  limits = range_of(parts, per, schedule) catch Reason(reason) { return :unread(reason) }
+  range = limits else return :no_pay
+  common = one_currency(parts.currencies + [currency_cell]) catch reason { return :unread(reason) }
+  :paid(range, common)
+}
+
+// Returns the currency that all of one ad's signs and names stand for.
+fn one_currency(spellings: [Text]) -> Currency {
+  var common = Currency.unstated
+  for text in spellings {
+    found = currency.from_sign_or_name(text)
+    common = currency.in_common(common, found) else fail Reason.two_currencies(common, found)
+  }
+
+  common
 }
 
 // Returns none if the figures leave no limit.

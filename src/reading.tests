@@ -1,6 +1,6 @@
 import ./helpers { at_least, at_most, between, exactly }
 
-fn reading_of(text: Str, per: Str = "") -> Reading { read(text, per, Schedule {}) }
+fn reading_of(text: Str, per: Str = "") -> Reading { read(text, per, "", Schedule {}) }
 
 fn range_in(text: Str, per: Str = "") -> Range? {
   if reading_of(text, per) is :paid(range, _) { range } else { none }
@@ -50,6 +50,29 @@ test "a sign or a code holds the limits to between 1,000 and 5,000,000 a year" {
   expect reading_of("up to {currency}52,000", per: "hour") == :unread(:implausible(108_160_000))
   expect range_in("{currency}20k - 9,000k+") == at_least(20_000)
   expect range_in("999 - 5,000,001 a year") == between(999, 5_000_001)
+}
+
+test "an ad with pay is unread if its signs, its codes and its currency cell disagree" {
+  (usd, gbp) = (Currency.named("USD"), Currency.named("GBP"))
+  (text, cell, first, second) = each(
+    ("$60k - £70k", "", Currency.dollars, gbp),
+    ("$60k - £70k+", "GBP", Currency.dollars, gbp),
+    ("$0 - £70k", "", Currency.dollars, gbp),
+    ("£60k", "usd", gbp, usd),
+    ("£60k", "$", gbp, Currency.dollars),
+    ("$60k", "MXN", Currency.dollars, Currency.named("MXN")),
+    ("$60k USD", "CAD", usd, Currency.named("CAD")),
+  )
+  expect read(text, "", cell, Schedule {}) == :unread(:two_currencies(first, second))
+}
+
+test "signs, codes and a cell that agree give the most exact currency" {
+  (text, cell) = each(("$60k", "cad"), ("$60k - 60k CAD", ""), ("CAD 60k", "$"), ("60k", "CAD"))
+  expect read(text, "", cell, Schedule {}) == :paid(exactly(60_000), :named("CAD"))
+}
+
+test "an ad with no limits has no pay, even if its currencies disagree" {
+  expect read(each("$0 GBP", "£0 - €50k+", "£ DOE"), "", "USD", Schedule {}) == :no_pay
 }
 
 test "an amount that's refused in a column is unread, even where it isn't a limit" {
