@@ -1,6 +1,7 @@
 // A role's median: what its ads fix for certain, and the estimate between those limits.
 import ./estimate { Estimate, weight_below_rises, weight_follows_ads, weight_is_definite }
 import ./pay { Pay, Range, max_pay }
+import ./search { first_where }
 import ./sharing { ad_weight }
 
 // The median is within `at_least` and `at_most` whatever each job really pays. It's undetermined if
@@ -228,20 +229,4 @@ fn halfway_point(estimate: Estimate, low: Pay, high: Pay) -> Pay? {
   proof weight_below_rises(estimate, reaches_half + 1, middle + 1)
   proof weight_below_rises(estimate, middle, passes_half)
   (reaches_half + passes_half) / 2
-}
-
-// Finds where a test turns from false to true, by halving. Returns `to` if it's false until then.
-fn first_where(from: Pay, to: Pay, holds: fn(Pay) -> Bool) -> Pay {
-  require from <= to
-  claim from <= result <= to
-  claim result == from or not holds(result - 1)
-  claim result == to or holds(result)
-
-  var low = from, high = to
-  while low < high {
-    middle = (low + high) / 2
-    if holds(middle) { high = middle } else { low = middle + 1 }
-  }
-
-  low
 }
