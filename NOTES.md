@@ -2,7 +2,7 @@
 
 ## Open questions
 1. What should a quartile say if it falls in a tail, as both do for a role whose ads are all floors? The ticket words every quartile as a figure, but any figure there would give an open-ended ad a limit, against rule 3. For now it's "undetermined", and has no line in the picture.
-2. Should a quartile also be undetermined whenever the ads leave it open on one side, as a median is? The ticket defines it by the estimated weight, in which open-ended ads follow the others, so for now it has a figure unless it's in a tail. Three ads for "50k or more" and one for 50k to 60k have an undetermined median, but an upper quartile under 60,000.
+2. Should a quartile also be undetermined whenever the ads leave it open on one side, as a median is? The ticket defines it by the estimated weight, in which open-ended ads follow the others, so for now it has a figure unless it's in a tail. Three ads for "50k or more" and one for 50k to 200k have an undetermined median, but a figure for each quartile.
 
 ## Rules that must always hold
 1. Every distinct ad counts the same, however wide its range, and only toward pay that it allows.
