@@ -15,6 +15,7 @@ data Options {
   file: cli.FileOrDash?,                 // has the columns role, employer, min, max and per
   pay_column: Text?,                     // read pay from this column's text, not min and max
   offer: Text?,                          // your own offer, such as 95k or 48/hour
+  quartiles: Bool,                       // also show each role's lower and upper quartiles
   out: cli.File?,                        // save to this file in place of printing
   table: Bool,                           // write a table of text in place of the SVG
   list: Bool,                            // write how each ad's --pay text was read instead
@@ -23,7 +24,8 @@ data Options {
   weeks: pay.Weeks = 52,                 // paid weeks in a year
 }
   where not list or pay_column is not none, "--list needs --pay",
-    not (list and table), "--list can't go with --table"
+    not (list and table), "--list can't go with --table",
+    not (list and quartiles), "--list can't go with --quartiles"
 
 Options is cli.Cli {
   file as "FILE", pay_column as "--pay COLUMN", offer as "--offer PAY", out as "-o --out FILE"
@@ -109,7 +111,11 @@ fn run(options: Options) {
     checklist.as_table(listing)
   } else {
     compared = comparison.compare(listing, schedule, offer)
-    if options.table { summary.as_table(compared) } else { picture.as_svg(compared, options.title) }
+    if options.table {
+      summary.as_table(compared, options.quartiles)
+    } else {
+      picture.as_svg(compared, options.title)
+    }
   }
 
   io.save_or_print(out, add => add(output)) catch e { fail Failure.write_failed("{e}") }

@@ -893,3 +893,153 @@ fn without_counts(output: Str) -> Text {
   (before, some(counts)) = output.cut_text("Left out: ") else panic("the output has the counts")
   "{before}{counts.cut('.').1 else ""}"
 }
+
+test "the table gives the quartiles, even of a role whose median is undetermined" with scenarios {
+  input = """
+    role,employer,min,max,per
+    Nurse,,110k,110k,year
+    Nurse,,70k,70k,year
+    Nurse,,90k,90k,year
+    Nurse,,80k,80k,year
+    Nurse,,100k,100k,year
+    Cook,,40k,40k,year
+    Cook,,50k,50k,year
+    Cook,,60k,60k,year
+    Cook,,70k,70k,year
+    Baker,,39560,39560,year
+    """
+  stdout = """
+    Role   Ads        Median  The ads allow a median of  Lower quartile  Upper quartile
+    Nurse    5        90,000  exactly 90,000                     80,000         100,000
+    Cook     4  undetermined  50,000 to 60,000                   40,000          60,000
+    Baker    1        39,560  exactly 39,560                     39,560          39,560
+
+    Yearly pay from 10 distinct ads, at 40 hours a week for 52 weeks. Left out: 0 repostings and 0 ads with no pay.
+
+    """
+  with_tool(() => {
+    expect run_command("--table --quartiles", input: input) == CommandResult { stdout }
+  })
+}
+
+test "quartiles follow the hours and weeks, and come before the offer's columns" with scenarios {
+  input = """
+    role,employer,min,max,per
+    Driver,Alder,20,20,hour
+    Driver,Birch,24,24,hour
+    driver,BIRCH,43200,43200,year
+    Driver,Cedar,4500,4500,month
+    Driver,Dune,,,
+    """
+  stdout = """
+    Role    Ads  Median  The ads allow a median of  Lower quartile  Upper quartile  45,000 beats  The ads allow it to beat
+    Driver    3  43,200  exactly 43,200                     36,000          54,000           67%  67%
+
+    Yearly pay from 3 distinct ads, at 37.5 hours a week for 48 weeks. Left out: 1 reposting and 1 ad with no pay.
+
+    """
+  with_tool(() => {
+    expect run_command("--table --quartiles --hours 37.5 --weeks 48 --offer 25/hour", input: input)
+      == CommandResult { stdout }
+  })
+}
+
+test "a quartile is rounded, but never to a figure that the ads rule out" with scenarios {
+  input = """
+    role,employer,min,max,per
+    Analyst,Alder,59990,60020,year
+    Analyst,Birch,74980,75010,year
+    Analyst,Cedar,89990,90030,year
+    Clerk,Alder,61210,61212,year
+    """
+  stdout = """
+    Role     Ads        Median  The ads allow a median of  Lower quartile  Upper quartile
+    Analyst    3  about 75,000  74,980 to 75,010             about 60,000    about 90,000
+    Clerk      1  about 61,211  61,210 to 61,212             about 61,210    about 61,212
+
+    Yearly pay from 4 distinct ads, at 40 hours a week for 52 weeks. Left out: 0 repostings and 0 ads with no pay.
+
+    """
+  with_tool(() => {
+    expect run_command("--table --quartiles", input: input) == CommandResult { stdout }
+  })
+}
+
+test "a quartile stands alone if the ads allow no other, even beside ranges" with scenarios {
+  input = """
+    role,employer,min,max,per
+    Teacher,,50k,50k,year
+    Teacher,,50k,50k,year
+    Teacher,,50k,50k,year
+    Teacher,,80k,80k,year
+    Welder,,30k,30k,year
+    Welder,,45k,45k,year
+    Welder,,46k,46k,year
+    Welder,,47k,47k,year
+    Welder,,47k,47k,year
+    Welder,,48k,48k,year
+    Welder,,49k,49k,year
+    Welder,,95k,95k,year
+    Fitter,,30k,40k,year
+    Fitter,,41k,41k,year
+    Fitter,,42k,42k,year
+    Fitter,,43k,43k,year
+    Fitter,,44k,70k,year
+    """
+  stdout = """
+    Role     Ads  Median  The ads allow a median of  Lower quartile  Upper quartile
+    Teacher    4  50,000  exactly 50,000                     50,000          50,000
+    Welder     8  47,000  exactly 47,000                     45,000          48,000
+    Fitter     5  42,000  exactly 42,000                     41,000          43,000
+
+    Yearly pay from 17 distinct ads, at 40 hours a week for 52 weeks. Left out: 0 repostings and 0 ads with no pay.
+
+    """
+  with_tool(() => {
+    write_file("ads.csv", input)
+    expect run_command("ads.csv --table --quartiles") == CommandResult { stdout }
+  })
+}
+
+test "worded pay has quartiles too" with scenarios {
+  input = """
+    role,employer,salary
+    Analyst,Alder,£25/hr
+    Analyst,Birch,£40k + benefits
+    Analyst,Cedar,"£5,000 per month"
+    Analyst,Dune,$80k - £90k
+    Analyst,Elm,Competitive
+    """
+  stdout = """
+    Role     Ads  Median  The ads allow a median of  Lower quartile  Upper quartile  55,000 beats  The ads allow it to beat
+    Analyst    3  52,000  exactly 52,000                     40,000          60,000           67%  67%
+
+    Yearly pay in GBP from 3 distinct ads, at 40 hours a week for 52 weeks. Left out: 0 repostings, 1 ad with no pay and 1 ad with unread pay.
+
+    """
+  with_tool(() => {
+    result = run_command("--pay salary --table --quartiles --offer 55k", input: input)
+    expect result.stdout == stdout
+    expect result.exit_code == 0 and result.stderr.contains("line 5")
+  })
+}
+
+test "no quartile gives an open ad a limit" with scenarios {
+  input = "{header}Pilot,,150k,,year\nCook,,40k,40k,year\nCook,,50k,,year\nTemp,,,30k,year\n"
+  with_tool(() => {
+    expect run_command("--table --quartiles", input: input).stdout.starts_with("""
+      Role   Ads        Median  The ads allow a median of  Lower quartile  Upper quartile
+      Pilot    1  undetermined  at least 150,000             undetermined    undetermined
+      Cook     2  undetermined  at least 40,000                    40,000    undetermined
+      Temp     1  undetermined  at most 30,000               undetermined    undetermined
+      """)
+  })
+}
+
+test "--list can't go with --quartiles" with scenarios {
+  input = "role,employer,salary\nCook,Alder,$20 an hour\n"
+  with_tool(() => {
+    result = run_command("--pay salary --list --quartiles", input: input)
+    expect result.exit_code == 2 and result.stdout.is_empty() and result.stderr.contains("--list")
+  })
+}

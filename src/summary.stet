@@ -3,16 +3,30 @@ import printf
 import unicode
 import ./comparison { Comparison, Row }
 import ./pay { Pay }
+import ./quartiles { quartiles_of }
 import ./wording
 
-pub fn as_table(comparison: Comparison) -> Text {
-  lines = [headings(comparison.offer)] + comparison.rows.map(row => cells(row, comparison.offer))
+pub fn as_table(comparison: Comparison, with_quartiles: Bool) -> Text {
+  lines = [headings(comparison.offer, with_quartiles)]
+    + comparison.rows.map(row => cells(row, comparison.offer, with_quartiles))
   basis = printf.replace_control_chars(wording.basis_text(comparison))
-  "{unicode.format_table(lines, [:left, :right, :right, :left, :right, :left])}\n{basis}\n"
+  "{unicode.format_table(lines, alignments(with_quartiles))}\n{basis}\n"
 }
 
-fn headings(offer: Pay?) -> List<Text> {
+// The last two are for the offer's columns, if there are any.
+fn alignments(with_quartiles: Bool) -> List<unicode.Align> {
+  var columns: List<unicode.Align> = [:left, :right, :right, :left]
+  if with_quartiles { columns.extend([:right, :right]) }
+  columns + [:right, :left]
+}
+
+fn headings(offer: Pay?, with_quartiles: Bool) -> List<Text> {
   var line: List<Text> = ["Role", "Ads", "Median", "The ads allow a median of"]
+  if with_quartiles {
+    line.push("Lower quartile")
+    line.push("Upper quartile")
+  }
+
   if offer is some(figure) {
     line.push("{figure.with_commas()} beats")
     line.push("The ads allow it to beat")
@@ -21,13 +35,19 @@ fn headings(offer: Pay?) -> List<Text> {
   line
 }
 
-fn cells(row: Row, offer: Pay?) -> List<Text> {
+fn cells(row: Row, offer: Pay?, with_quartiles: Bool) -> List<Text> {
   var line: List<Text> = [
     row.name,
     row.ad_count().with_commas(),
     wording.median_text(row.median),
     wording.limits_text(row.median),
   ]
+
+  if with_quartiles {
+    found = quartiles_of(row.estimate)
+    line.push(wording.quartile_text(found.lower))
+    line.push(wording.quartile_text(found.upper))
+  }
 
   if offer is some(figure) {
     line.push(wording.standing_text(row.estimate, figure))

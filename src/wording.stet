@@ -3,15 +3,26 @@ import ./comparison { Comparison }
 import ./estimate { Bounds, Estimate }
 import ./median { Median }
 import ./pay { Pay }
+import ./quartiles { Quartile }
 
 pub fn median_text(median: Median) -> Text {
-  figure = median.estimate else return "undetermined"
-  if median.at_least == median.at_most { return figure.with_commas() }
+  estimate_text(median.estimate, median.at_least, median.at_most)
+}
 
-  // Three digits are all that an estimate is good for, unless they'd put it outside its limits.
+pub fn quartile_text(quartile: Quartile) -> Text {
+  estimate_text(quartile.estimate, quartile.at_least, quartile.at_most)
+}
+
+fn estimate_text(estimate: Pay?, at_least: Pay?, at_most: Pay?) -> Text {
+  figure = estimate else return "undetermined"
+  if at_least == figure and at_most == figure { return figure.with_commas() }
+  "about {shown_figure(figure, at_least, at_most).with_commas()}"
+}
+
+// Three digits are all that an estimate is good for, unless they'd put it outside its limits.
+fn shown_figure(figure: Pay, at_least: Pay?, at_most: Pay?) -> Int {
   rounded = to_three_digits(figure)
-  is_allowed = (median.at_least else rounded) <= rounded <= (median.at_most else rounded)
-  "about {(if is_allowed { rounded } else { figure }).with_commas()}"
+  if (at_least else rounded) <= rounded <= (at_most else rounded) { rounded } else { figure }
 }
 
 pub fn limits_text(median: Median) -> Text { range_text(median.at_least, median.at_most) }
@@ -81,6 +92,14 @@ test "an estimate is rounded, but never to a figure that the ads rule out" {
   expect median_text(Median { estimate: 97_949, at_least: 97_910, at_most: 99_000 })
     == "about 97,949"
   expect median_text(Median { estimate: 97_951, at_least: 97_951, at_most: 97_951 }) == "97,951"
+}
+
+test "a quartile that lacks a limit is rounded within the one that it has" {
+  expect quartile_text(Quartile { estimate: 97_951, at_least: 1, at_most: none }) == "about 98,000"
+  expect quartile_text(Quartile { estimate: 97_949, at_least: 97_949, at_most: none })
+    == "about 97,949"
+  expect quartile_text(Quartile { estimate: 97_951, at_least: none, at_most: 97_951 })
+    == "about 97,951"
 }
 
 test "a median is called undetermined exactly when it has no estimate" (median: Median) {
