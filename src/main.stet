@@ -114,7 +114,7 @@ fn run(options: Options) {
     if options.table {
       summary.as_table(compared, options.quartiles)
     } else {
-      picture.as_svg(compared, options.title)
+      picture.as_svg(compared, options.title, options.quartiles)
     }
   }
 

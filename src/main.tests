@@ -1036,6 +1036,13 @@ test "no quartile gives an open ad a limit" with scenarios {
   })
 }
 
+test "the picture marks the quartiles of the roles that have them" with scenarios {
+  with_tool(() => {
+    expect run_command("ads.csv --quartiles").stdout.count("<line class='quartile'") == 4
+    expect not run_command("ads.csv").stdout.contains("quartile")
+  })
+}
+
 test "--list can't go with --quartiles" with scenarios {
   input = "role,employer,salary\nCook,Alder,$20 an hour\n"
   with_tool(() => {

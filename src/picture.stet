@@ -6,6 +6,7 @@ import ./comparison { Comparison, Row }
 import ./estimate { Estimate, Tail }
 import ./layout { Layout, column_width, height_at }
 import ./pay { Pay }
+import ./quartiles { quartiles_of }
 import ./spacing { Outline, columns }
 import ./wording
 
@@ -13,7 +14,7 @@ const style: Html = embed "style.html"
 
 const margin = 32.0
 const header_height = 124.0
-const footer_height = 96.0
+const footer_height = 64.0  // Each line of the key adds to this.
 
 // The distance from a line of text to a small one under it.
 const line_height = 16.0
@@ -27,19 +28,27 @@ const tip_clearance = 24.0
 // The column that says how much of each role the offer beats.
 const standing_width = 84.0
 
+// A quartile can lie where its ridge is flat, and still needs a line. This is less than the 8
+// pixels that are kept clear below a peak behind it.
+const min_quartile_height = 6.0
+
 // A longer name is cut short, and shown in full when the pointer is on its ridge.
 const max_name_columns = 44
 
-pub fn as_svg(comparison: Comparison, title: Str) -> Text {
+pub fn as_svg(comparison: Comparison, title: Str, with_quartiles: Bool = false) -> Text {
   plan = layout.lay_out(comparison)
   bottom = baseline_of(plan, comparison.rows.size - 1)
   gutter = gutter_width(comparison.rows)
   left = margin + label_width(comparison.rows) + gutter
   right = gutter + margin + if comparison.offer is none { 0.0 } else { standing_width }
   width = px(max(left + axis.width + right, margin + header_width(comparison, title) + margin))
-  footer = footer_height + if comparison.offer is none { 0.0 } else { line_height }
+  key = key_lines(comparison.offer, with_quartiles)
+  footer = footer_height + F64(key.size) * line_height
   height = px(header_height + bottom + footer)
-  rows = List.filled_by(comparison.rows.size, at => draw_row(comparison.rows[at], plan, at, gutter))
+  rows = List.filled_by(comparison.rows.size, at => {
+    draw_row(comparison.rows[at], plan, at, gutter, with_quartiles)
+  })
+
   offer: Html = if comparison.offer is some(figure) {
     draw_offer(figure, comparison.rows, plan, gutter)
   } else {
@@ -54,7 +63,7 @@ pub fn as_svg(comparison: Comparison, title: Str) -> Text {
     <text x="{margin}" y="68">{wording.basis_text(comparison)}</text>
     <g transform="translate({px(left)} {header_height})">
     {draw_axis(plan.axis, bottom)}{rows}{offer}</g>
-    {draw_key(header_height + bottom + 56.0, comparison.offer)}</svg>
+    {draw_key(header_height + bottom + 56.0, key)}</svg>
 
     """
   picture.xml()
@@ -80,15 +89,16 @@ fn draw_axis(pay_axis: Axis, bottom: F64) -> List<Html> {
 }
 
 // A row's own y is 0 on its baseline.
-fn draw_row(row: Row, plan: Layout, at: Int, gutter: F64) -> Html {
+fn draw_row(row: Row, plan: Layout, at: Int, gutter: F64, with_quartiles: Bool) -> Html {
   outline = plan.outlines[at]
   color = color_for(row, at, plan.outlines.size)
+  marks: List<Html> = if with_quartiles { draw_quartiles(row, outline, plan.axis) } else { [] }
   """
     <g class="row" transform="translate(0 {px(baseline_of(plan, at))})"><title>{row.name}</title>
     <line class="baseline" x2="{axis.width}"/>
     {arrows_for(row.estimate).map(arrow => draw_arrow(arrow, plan.axis, gutter))}
     {draw_ridge(outline, color)}
-    {draw_median(row, outline, plan.axis)}
+    {marks}{draw_median(row, outline, plan.axis)}
     {draw_label(row, color, gutter)}</g>
 
     """
@@ -115,6 +125,20 @@ fn color_for(row: Row, at: Int, row_count: Int) -> Text {
 fn draw_median(row: Row, outline: Outline, pay_axis: Axis) -> Html {
   x = pay_axis.x_of(row.median.estimate else return "")
   "<line class='median' x1='{px(x)}' x2='{px(x)}' y1='0' y2='{px(-height_at(outline, x))}'/>"
+}
+
+fn draw_quartiles(row: Row, outline: Outline, pay_axis: Axis) -> List<Html> {
+  found = quartiles_of(row.estimate)
+  var lines = List<Html>()
+  for quartile in [found.lower, found.upper] {
+    x = pay_axis.x_of(quartile.estimate else continue)
+    top = px(-max(height_at(outline, x), min_quartile_height))
+    lines.push(
+      "<line class='quartile' stroke='#1f2733' stroke-opacity='0.5' x1='{px(x)}' x2='{px(x)}' y1='0' y2='{top}'/>"
+    )
+  }
+
+  lines
 }
 
 // A tail is an arrow that leaves the axis, since it has no last value to be drawn at.
@@ -225,19 +249,31 @@ fn draw_offer(offer: Pay, rows: [Row], plan: Layout, gutter: F64) -> Html {
     """
 }
 
-fn draw_key(y: F64, offer: Pay?) -> Html {
-  standing: Html = if offer is none {
-    ""
-  } else {
-    """
-      <text class="small" x="{margin}" y="{px(y + 2.0 * line_height)}">Under each "It beats" figure, brackets give how much of the role the ads allow your offer to beat, whatever each job really pays.</text>
+fn key_lines(offer: Pay?, with_quartiles: Bool) -> List<Html> {
+  median_mark = if with_quartiles { "A dark upright line" } else { "An upright line" }
+  var lines: List<Html> = [
+    "Equal areas are equal parts of a role's ads, on a logarithmic scale. {median_mark} is an estimated median, and brackets give the medians that the ads allow.",
+    "An arrow holds the part that open-ended ads leave beyond a figure, with nothing to say how far.",
+  ]
 
-      """
+  if with_quartiles {
+    lines.push(
+      "Lighter upright lines are the lower and upper quartiles. One that falls in an arrow is undetermined, and has no line."
+    )
   }
 
-  """
-    <text class="small" x="{margin}" y="{px(y)}">Equal areas are equal parts of a role's ads, on a logarithmic scale. An upright line is an estimated median, and brackets give the medians that the ads allow.</text>
-    <text class="small" x="{margin}" y="{px(y + line_height)}">An arrow holds the part that open-ended ads leave beyond a figure, with nothing to say how far.</text>
-    {standing}
-    """
+  if offer is not none {
+    lines.push(
+      "Under each \"It beats\" figure, brackets give how much of the role the ads allow your offer to beat, whatever each job really pays."
+    )
+  }
+
+  lines
+}
+
+fn draw_key(y: F64, lines: [Html]) -> List<Html> {
+  List.filled_by(lines.size, at => """
+    <text class="small" x="{margin}" y="{px(y + F64(at) * line_height)}">{lines[at]}</text>
+
+    """)
 }

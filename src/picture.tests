@@ -3,6 +3,7 @@ import ./helpers {
   Quotes, Step, at_least, at_most, between, comparison_of, exactly, figure_at, ranges_of,
 }
 import ./pay { Range }
+import ./summary
 
 type Roles = List<Quotes> where 1 <= it.size <= 5
 
@@ -431,4 +432,85 @@ test "the count of what was left out isn't cut off, however large it is" {
   basis = text_between(svg, "y=\"68\">", "<") else ""
   expect basis.ends_with(" with unread pay.")
   expect margin + text_width(basis, 12.0) <= attributes(svg, "<svg", "width")[0]
+}
+
+// Returns the x of each of the row's quartile lines, which stand upright on its baseline.
+fn Drawn.quartile_places(self) -> List<F64> {
+  line = "<line class=\"quartile\""
+  places = attributes(@source, line, "x1")
+  expect attributes(@source, line, "x2") == places
+  expect attributes(@source, line, "y1").all(y => y == 0.0)
+  places
+}
+
+test "each quartile in the table has a line at its pay, up to the ridge" (roles: Roles) {
+  compared = comparison_of(roles.map(quotes => ranges_of(quotes)))
+  svg = as_svg(compared, "", with_quartiles: true)
+  table_lines = summary.as_table(compared, true).lines()
+  for at, drawn in drawn_rows(svg) {
+    found = quartiles_of(compared.rows[at].estimate)
+    expect table_lines[at + 1].words()
+      .list()
+      .join(" ")
+      .ends_with(" {wording.quartile_text(found.lower)} {wording.quartile_text(found.upper)}")
+
+    figures = [found.lower, found.upper].filter_map(quartile => quartile.estimate)
+    places = drawn.quartile_places()
+    expect places.size == figures.size
+    for line, y in attributes(drawn.source, "<line class=\"quartile\"", "y2") {
+      x = places[line]
+      expect Ruler(svg).puts(F64(figures[line]), x)
+
+      (left, right) = (drawn.top_at(x - 0.05), drawn.top_at(x + 0.05))
+      least = drawn.baseline - 6.0
+      expect min(min(left, right), least) - 0.1
+        <= drawn.baseline + y
+        <= min(max(left, right), least) + 0.1
+    }
+  }
+}
+
+test "a quartile has a line even where its ridge is flat, and none in a tail" {
+  flat: List<Range> = [exactly(40_000), exactly(40_000), between(20_000, 200_000), exactly(400_000)]
+  svg = as_svg(comparison_of([flat, [at_least(30_000)]]), "", with_quartiles: true)
+  [closed, open] = drawn_rows(svg) else panic("two rows")
+  [_, upper] = closed.quartile_places() else panic("two quartiles")
+  expect closed.top_at(upper) == closed.baseline
+  expect attributes(closed.source, "<line class=\"quartile\"", "y2")[1] == -6.0
+  expect open.quartile_places().is_empty()
+}
+
+test "a quartile's line is lighter than the median's, and is painted between it and the ridge" {
+  svg = as_svg(comparison_of([[between(50_000, 90_000)]]), "", with_quartiles: true)
+  between_them = text_between(svg, "<polygon", "<line class='median'") else ""
+  expect between_them.count("stroke='#1f2733' stroke-opacity='0.5'") == 2
+  expect svg.contains(".median \{ stroke: #1f2733; stroke-width: 1.5 }")
+}
+
+test "the key explains the quartiles only if they're drawn, and fits on the page" {
+  compared = comparison_of([[exactly(50_000)]], offer: each(none, 60_000))
+  expect not as_svg(compared, "").contains("quartile")
+
+  svg = as_svg(compared, "", with_quartiles: true)
+  key = labels_in(svg.split_text("</g>").list().last() else "", 0.0, 0.0)
+  expect key[0].text.contains("A dark upright line is an estimated median")
+  expect key[2].text.starts_with("Lighter upright lines are the lower and upper quartiles")
+  for label in key {
+    expect key.count(other => other.overlaps(label)) == 1
+    expect label.right < attributes(svg, "<svg", "width")[0]
+    expect label.bottom < attributes(svg, "<svg", "height")[0]
+  }
+}
+
+// Returns the axis, the rows and the offer, without the quartiles' marks.
+fn plot_without_quartiles(svg: Str) -> Text {
+  plot =
+    text_between(svg, "<g transform", "<text class=\"small\" x=\"{margin}\"") else panic("a plot")
+  plot.split('<').filter(element => not element.contains("class='quartile")).join("<")
+}
+
+test "the quartiles change nothing else in the plot" (roles: Roles, step: Step?) {
+  compared = comparison_of(roles.map(quotes => ranges_of(quotes)), step.map(at => figure_at(at)))
+  expect plot_without_quartiles(as_svg(compared, "", with_quartiles: true)).replace("\n", "")
+    == plot_without_quartiles(as_svg(compared, "")).replace("\n", "")
 }
