@@ -6,7 +6,7 @@ import ./comparison { Comparison, Row }
 import ./estimate { Estimate, Tail }
 import ./layout { Layout, column_width, height_at }
 import ./pay { Pay }
-import ./quartiles { quartiles_of }
+import ./quartiles { Quartiles, quartiles_of }
 import ./spacing { Outline, columns }
 import ./wording
 
@@ -45,8 +45,13 @@ pub fn as_svg(comparison: Comparison, title: Str, with_quartiles: Bool = false) 
   key = key_lines(comparison.offer, with_quartiles)
   footer = footer_height + F64(key.size) * line_height
   height = px(header_height + bottom + footer)
+  uprights: List<List<Upright>> = List.filled_by(comparison.rows.size, at => {
+    if not with_quartiles { return [] }
+    quartile_uprights(comparison.rows[at], plan.outlines[at], plan.axis)
+  })
+
   rows = List.filled_by(comparison.rows.size, at => {
-    draw_row(comparison.rows[at], plan, at, gutter, with_quartiles)
+    draw_row(comparison.rows[at], uprights[at], plan, at, gutter)
   })
 
   offer: Html = if comparison.offer is some(figure) {
@@ -62,7 +67,7 @@ pub fn as_svg(comparison: Comparison, title: Str, with_quartiles: Bool = false) 
     <text class="title" x="{margin}" y="46">{title}</text>
     <text x="{margin}" y="68">{wording.basis_text(comparison)}</text>
     <g transform="translate({px(left)} {header_height})">
-    {draw_axis(plan.axis, bottom)}{rows}{offer}</g>
+    {draw_axis(plan.axis, bottom)}{rows}{draw_hidden_quartiles(uprights, plan)}{offer}</g>
     {draw_key(header_height + bottom + 56.0, key)}</svg>
 
     """
@@ -89,16 +94,15 @@ fn draw_axis(pay_axis: Axis, bottom: F64) -> List<Html> {
 }
 
 // A row's own y is 0 on its baseline.
-fn draw_row(row: Row, plan: Layout, at: Int, gutter: F64, with_quartiles: Bool) -> Html {
+fn draw_row(row: Row, uprights: [Upright], plan: Layout, at: Int, gutter: F64) -> Html {
   outline = plan.outlines[at]
   color = color_for(row, at, plan.outlines.size)
-  marks: List<Html> = if with_quartiles { draw_quartiles(row, outline, plan.axis) } else { [] }
   """
     <g class="row" transform="translate(0 {px(baseline_of(plan, at))})"><title>{row.name}</title>
     <line class="baseline" x2="{axis.width}"/>
     {arrows_for(row.estimate).map(arrow => draw_arrow(arrow, plan.axis, gutter))}
     {draw_ridge(outline, color)}
-    {marks}{draw_median(row, outline, plan.axis)}
+    {uprights.map(upright => draw_quartile(upright))}{draw_median(row, outline, plan.axis)}
     {draw_label(row, color, gutter)}</g>
 
     """
@@ -127,18 +131,48 @@ fn draw_median(row: Row, outline: Outline, pay_axis: Axis) -> Html {
   "<line class='median' x1='{px(x)}' x2='{px(x)}' y1='0' y2='{px(-height_at(outline, x))}'/>"
 }
 
-fn draw_quartiles(row: Row, outline: Outline, pay_axis: Axis) -> List<Html> {
-  found = quartiles_of(row.estimate)
-  var lines = List<Html>()
-  for quartile in [found.lower, found.upper] {
-    x = pay_axis.x_of(quartile.estimate else continue)
-    top = px(-max(height_at(outline, x), min_quartile_height))
-    lines.push(
-      "<line class='quartile' stroke='#1f2733' stroke-opacity='0.5' x1='{px(x)}' x2='{px(x)}' y1='0' y2='{top}'/>"
-    )
+// A quartile's line, which rises from its row's baseline.
+data Upright { x: F64, height: F64 }
+
+fn quartile_uprights(row: Row, outline: Outline, pay_axis: Axis) -> List<Upright> {
+  Quartiles { lower, upper } = quartiles_of(row.estimate)
+  [lower, upper].filter_map(quartile => {
+    x = pay_axis.x_of(try quartile.estimate)
+    Upright { x, height: max(height_at(outline, x), min_quartile_height) }
+  })
+}
+
+fn draw_quartile(upright: Upright) -> Html {
+  (x, top) = (px(upright.x), px(-upright.height))
+  "<line class='quartile' stroke='#1f2733' stroke-opacity='0.5' x1='{x}' x2='{x}' y1='0' y2='{top}'/>"
+}
+
+// The spacing doesn't keep the quartiles in view, so a hidden one is dotted over all the ridges.
+fn draw_hidden_quartiles(uprights: [List<Upright>], plan: Layout) -> List<Html> {
+  var parts = List<Html>()
+  for at, in_row in uprights {
+    baseline = baseline_of(plan, at)
+    for upright in in_row.filter(line => is_hidden(line, plan, at)) {
+      path = "M{px(upright.x)},{px(baseline)}V{px(baseline - upright.height)}"
+      parts.push(
+        "<path class='quartile-behind' stroke='#1f2733' stroke-opacity='0.7' stroke-dasharray='1 2' d='{path}'/>"
+      )
+    }
   }
 
-  lines
+  parts
+}
+
+// A line is hidden if the ridges in front leave less than `min_quartile_height` of it in view.
+fn is_hidden(upright: Upright, plan: Layout, at: Int) -> Bool {
+  needed_until = baseline_of(plan, at) - upright.height + min_quartile_height
+  for front in at + 1..plan.outlines.size {
+    if plan.baselines[front] - spacing.max_height > plan.baselines[at] { break }
+    top = baseline_of(plan, front) - height_at(plan.outlines[front], upright.x)
+    if top < needed_until { return true }
+  }
+
+  false
 }
 
 // A tail is an arrow that leaves the axis, since it has no last value to be drawn at.
@@ -258,7 +292,7 @@ fn key_lines(offer: Pay?, with_quartiles: Bool) -> List<Html> {
 
   if with_quartiles {
     lines.push(
-      "Lighter upright lines are the lower and upper quartiles. One that falls in an arrow is undetermined, and has no line."
+      "Lighter upright lines are the lower and upper quartiles, dotted if another ridge hides them. One that falls in an arrow is undetermined, and has no line."
     )
   }
 

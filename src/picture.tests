@@ -480,6 +480,49 @@ test "a quartile has a line even where its ridge is flat, and none in a tail" {
   expect open.quartile_places().is_empty()
 }
 
+// Returns the x, the foot and the top of each dotted line that's painted after the last ridge.
+fn dotted_lines(svg: Str) -> List<(F64, F64, F64)> {
+  top_layer = svg.split_text("<polygon").list().last() else ""
+  top_layer.split_text("class='quartile-behind'")
+    .list()[1..]
+    .map(
+      rest => (
+        number(text_between(rest, "d='M", ",")),
+        number(text_between(rest, ",", "V")),
+        number(text_between(rest, "V", "'")),
+      )
+    )
+}
+
+test "every quartile's line is in view, or else is dotted over the ridges" (roles: Roles) {
+  svg = as_svg(comparison_of(roles.map(quotes => ranges_of(quotes))), "", with_quartiles: true)
+  rows = drawn_rows(svg)
+  dotted = dotted_lines(svg)
+  for at, row in rows {
+    heights = attributes(row.source, "<line class=\"quartile\"", "y2")
+    for line, x in row.quartile_places() {
+      top = row.baseline + heights[line]
+      is_dotted = dotted.any(((dotted_x, foot, dotted_top)) => {
+        dotted_x == x and foot == row.baseline and (dotted_top - top).abs() < 0.11
+      })
+
+      // The line's true x is within 0.05 of the one that's written.
+      in_view = [x - 0.05, x + 0.05].map(near => {
+        (rows[at + 1..].map(front => front.top_at(near)).min() else row.baseline) - top
+      })
+
+      expect in_view.any(length => if is_dotted { length < 6.1 } else { length > 5.9 })
+    }
+  }
+}
+
+test "a quartile behind a taller ridge is dotted, and the others aren't" {
+  wide: List<Range> = [exactly(50_000)] + List.filled(3, exactly(100_000))
+  svg = as_svg(comparison_of([wide, [exactly(50_000)]]), "", with_quartiles: true)
+  [(x, foot, _)] = dotted_lines(svg) else panic("one dotted line")
+  expect Ruler(svg).puts(50_000.0, x) and foot == drawn_rows(svg)[0].baseline
+}
+
 test "a quartile's line is lighter than the median's, and is painted between it and the ridge" {
   svg = as_svg(comparison_of([[between(50_000, 90_000)]]), "", with_quartiles: true)
   between_them = text_between(svg, "<polygon", "<line class='median'") else ""
