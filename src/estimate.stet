@@ -15,6 +15,7 @@ const max_rounds = 1000
 
 // `guide` is the one that the last round shared by, so nothing here is blurred.
 pub type Estimate { pub readonly ranges: List<Range>, guide: Guide }
+  claim not @ranges.is_empty()
   claim every range in @ranges { sharing.covers(@guide.edges, range) }
   claim every range in @ranges { reaches(@guide.edges, range) }
   claim ends_at_a_ceiling(@guide.edges, @ranges)
