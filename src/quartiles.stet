@@ -91,7 +91,6 @@ proof fn cut_follows_ads(estimate: Estimate, quarters: Quarters, figure: Pay) {
   }
 
   weight_follows_ads(estimate, figure)
-  weight_follows_ads(estimate, figure + 1)
   if every range in ranges { (range.high else 0) < figure } {
     no_ceiling_is_invented(estimate, figure, figure + 1)
   }
@@ -178,8 +177,5 @@ pub proof fn are_in_order(estimate: Estimate, found: Quartiles, median: Median) 
 proof fn more_weight_is_higher(estimate: Estimate, first: Pay, second: Pay) {
   claim if estimate.possibly_below(first) < estimate.surely_below(second + 1) { first <= second }
 
-  if second < first {
-    weight_below_rises(estimate, second + 1, first)
-    weight_follows_ads(estimate, first)
-  }
+  if second < first { weight_below_rises(estimate, second + 1, first) }
 }
