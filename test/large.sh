@@ -17,10 +17,16 @@ grep -qF 'from 50,000 distinct ads' many.svg
 grep -qF 'Left out: 5,000 repostings' many.svg
 test "$(grep -c '<polygon' many.svg)" = 40
 test "$(grep -c '<circle' many.svg)" = 40
+"$PROGRAM" many.csv --quartiles --out quartiles.svg
+test "$(grep -o "<line class='quartile'" quartiles.svg | wc -l)" = 80
 
 printf 'role,employer,min,max,per\nAny,a,1,1000000000000,year\nAny,b,1,,year\nAny,c,,1,year\n' > wide.csv
 "$PROGRAM" wide.csv --offer 1000000000000 > wide.svg
 grep -qF '(1 to 1,000,000,000,000)' wide.svg
+
+# All three ads allow a pay of 1, so nearly all of their weight gathers there.
+"$PROGRAM" wide.csv --quartiles --table > wide.txt
+grep -q '^Any  *3  about 1  1 to 1,000,000,000,000  *about 1  *about 1$' wide.txt
 
 # Of these 100,000 worded ads, every tenth is unread, and every tenth from the first has no pay.
 awk 'BEGIN {
