@@ -1050,3 +1050,56 @@ test "--list can't go with --quartiles" with scenarios {
     expect result.exit_code == 2 and result.stdout.is_empty() and result.stderr.contains("--list")
   })
 }
+
+test "a mistyped ad doesn't give the ads with no ceiling one in the quartiles" with scenarios {
+  input = """
+    role,employer,min,max,per
+    Nurse,,50k,60k,year
+    Nurse,,52k,62k,year
+    Nurse,,55k,65k,year
+    Nurse,,54k,64k,year
+    Nurse,,70k,,year
+    Nurse,,75k,,year
+    Nurse,,50000,60000,hour
+    """
+  stdout = """
+    Role   Ads        Median  The ads allow a median of  Lower quartile  Upper quartile
+    Nurse    7  about 61,100  55,000 to 65,000             about 57,100    undetermined
+
+    Yearly pay from 7 distinct ads, at 40 hours a week for 52 weeks. Left out: 0 repostings and 0 ads with no pay.
+
+    """
+  with_tool(() => {
+    expect run_command("--table --quartiles", input: input) == CommandResult { stdout }
+    expect run_command("--quartiles", input: input).stdout.count("<line class='quartile'") == 1
+  })
+}
+
+test "a quartile is undetermined from the ad that leaves it open, and not before" with scenarios {
+  input = header
+    + "Analyst,,40k,40k,year\nAnalyst,,50k,50k,year\nAnalyst,,60k,60k,year\nAnalyst,,30k,,year\n"
+    + "Baker,,31k,31k,year\nBaker,,41k,41k,year\nBaker,,45k,45k,year\nBaker,,,60k,year\n"
+    + "Clerk,,33k,33k,year\nClerk,,43k,43k,year\nClerk,,53k,53k,year\nClerk,,63k,63k,year\n"
+    + "Clerk,,,20k,year\n"
+    + "Driver,,90k,90k,year\n"
+    + "Driver,,80k,,year\n".repeat(3)
+    + "Editor,,120k,120k,year\n"
+    + "Editor,,100k,,year\n".repeat(4)
+    + "Fitter,,20k,20k,year\n"
+    + "Fitter,,,25k,year\n".repeat(3)
+  stdout = """
+    Role     Ads        Median  The ads allow a median of  Lower quartile  Upper quartile
+    Editor     5  undetermined  at least 100,000             undetermined    undetermined
+    Driver     4  undetermined  at least 80,000              about 90,000    undetermined
+    Analyst    4  about 50,000  40,000 to 60,000             about 40,000    about 60,000
+    Clerk      5        43,000  exactly 43,000                     33,000          53,000
+    Baker      4  about 41,000  31,000 to 45,000             undetermined    about 45,000
+    Fitter     4  undetermined  at most 25,000               undetermined    undetermined
+
+    Yearly pay from 26 distinct ads, at 40 hours a week for 52 weeks. Left out: 0 repostings and 0 ads with no pay.
+
+    """
+  with_tool(() => {
+    expect run_command("--table --quartiles", input: input) == CommandResult { stdout }
+  })
+}
