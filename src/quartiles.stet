@@ -34,6 +34,15 @@ spec fn is_cut(estimate: Estimate, quarters: Int, answer: Pay?) -> Bool {
 pub fn quartiles_of(estimate: Estimate) -> Quartiles {
   claim is_cut(estimate, 1, result.lower.estimate) and is_cut(estimate, 3, result.upper.estimate)
 
+  // A quartile is undetermined exactly when the ads leave it open on either side.
+  spec ad_count = estimate.ranges.size
+  spec no_floor = estimate.ranges.count(range => range.low is none)
+  spec no_ceiling = estimate.ranges.count(range => range.high is none)
+  claim (result.lower.estimate is none)
+    == (4 * no_floor >= ad_count or 4 * no_ceiling > 3 * ad_count)
+  claim (result.upper.estimate is none)
+    == (4 * no_ceiling > ad_count or 4 * no_floor >= 3 * ad_count)
+
   Quartiles { lower: quartile_at(estimate, 1), upper: quartile_at(estimate, 3) }
 }
 
@@ -57,9 +66,9 @@ fn quartile_at(estimate: Estimate, quarters: Quarters) -> Quartile {
     none => 4 * ranges.count(range => range.high is not none) < needed
   }
 
-  // An estimate is within the limits, and none is withheld if the ads give both.
+  // An estimate has both limits and is within them, and none is withheld if the ads give both.
   claim if result.estimate is some(figure) {
-    (result.at_least else figure) <= figure <= (result.at_most else figure)
+    result.at_least is some(low) and result.at_most is some(high) and low <= figure <= high
   }
 
   claim if result.at_least is not none and result.at_most is not none {
