@@ -1,8 +1,7 @@
 # Notes
 
 ## Open questions
-1. What should a quartile say if it falls in a tail, as both do for a role whose ads are all floors? The ticket words every quartile as a figure, but any figure there would give an open-ended ad a limit, against rule 3. For now it's "undetermined", and has no line in the picture.
-2. Should a quartile also be undetermined whenever the ads leave it open on one side, as a median is? The ticket defines it by the estimated weight, in which open-ended ads follow the others, so for now it has a figure unless it's in a tail. Three ads for "50k or more" and one for 50k to 200k have an undetermined median, but a figure for each quartile.
+None.
 
 ## Rules that must always hold
 1. Every distinct ad counts the same, however wide its range, and only toward pay that it allows.
@@ -19,6 +18,7 @@
 12. Every ad is used or counted as left out, exactly once, and every unread one is named.
 13. The lower quartile is never above the upper, and an estimated median is never outside them.
 14. The table and the picture give the same quartiles, and `--quartiles` changes no other figure.
+15. A quartile has a figure exactly when the ads give it both a floor and a ceiling.
 
 ## Other rules
 - A `min` or `max` of 0 is no limit, as job boards export it. An ad with no limits is left out and counted, and so a role with only such ads isn't shown.

@@ -292,7 +292,7 @@ fn key_lines(offer: Pay?, with_quartiles: Bool) -> List<Html> {
 
   if with_quartiles {
     lines.push(
-      "Lighter upright lines are the lower and upper quartiles, dotted if another ridge hides them. One that falls in an arrow is undetermined, and has no line."
+      "Lighter upright lines are the lower and upper quartiles, dotted if another ridge hides them. One that the ads leave open on a side is undetermined, and has no line."
     )
   }
 

@@ -538,6 +538,7 @@ test "the key explains the quartiles only if they're drawn, and fits on the page
   key = labels_in(svg.split_text("</g>").list().last() else "", 0.0, 0.0)
   expect key[0].text.contains("A dark upright line is an estimated median")
   expect key[2].text.starts_with("Lighter upright lines are the lower and upper quartiles")
+  expect key[2].text.ends_with("the ads leave open on a side is undetermined, and has no line.")
   for label in key {
     expect key.count(other => other.overlaps(label)) == 1
     expect label.right < attributes(svg, "<svg", "width")[0]

@@ -1,14 +1,12 @@
 // A role's quartiles: what its ads fix for certain, and the estimate between those limits.
-import ./estimate {
-  Estimate, no_ceiling_is_invented, weight_below_rises, weight_follows_ads, weight_is_definite,
-}
+import ./estimate { Estimate, weight_below_rises, weight_follows_ads, weight_is_definite }
 import ./median { Median, median_of }
 import ./pay { Pay, Range, max_pay }
 import ./search { first_where }
 import ./sharing { ad_weight }
 
-// A quartile is within `at_least` and `at_most` whatever each job really pays. It's undetermined if
-// there's no `estimate`. Unlike a median, it can have an estimate and lack a limit.
+// A quartile is within `at_least` and `at_most` whatever each job really pays. If it lacks either,
+// it's undetermined, and has no `estimate`.
 pub data Quartile { estimate: Pay?, at_least: Pay?, at_most: Pay? }
 
 pub data Quartiles { lower: Quartile, upper: Quartile }
@@ -23,16 +21,9 @@ spec fn cuts(estimate: Estimate, quarters: Int, figure: Pay) -> Bool {
     <= 4 * estimate.surely_below(figure + 1)
 }
 
-// There's an answer exactly when some figure cuts the weight there, and it's that figure.
-spec fn is_cut(estimate: Estimate, quarters: Int, answer: Pay?) -> Bool {
-  match answer {
-    some(figure) => cuts(estimate, quarters, figure)
-    none => every figure: Pay { not cuts(estimate, quarters, figure) }
-  }
-}
-
 pub fn quartiles_of(estimate: Estimate) -> Quartiles {
-  claim is_cut(estimate, 1, result.lower.estimate) and is_cut(estimate, 3, result.upper.estimate)
+  claim if result.lower.estimate is some(figure) { cuts(estimate, 1, figure) }
+  claim if result.upper.estimate is some(figure) { cuts(estimate, 3, figure) }
 
   // A quartile is undetermined exactly when the ads leave it open on either side.
   spec ad_count = estimate.ranges.size
@@ -48,7 +39,7 @@ pub fn quartiles_of(estimate: Estimate) -> Quartiles {
 
 fn quartile_at(estimate: Estimate, quarters: Quarters) -> Quartile {
   spec ranges = estimate.ranges
-  claim is_cut(estimate, quarters, result.estimate)
+  claim if result.estimate is some(figure) { cuts(estimate, quarters, figure) }
 
   // The limits are this quartile of the floors and of the ceilings, unless open ads leave none.
   spec needed = quarters * ranges.size
@@ -80,67 +71,30 @@ fn quartile_at(estimate: Estimate, quarters: Quarters) -> Quartile {
     any range in ranges { (range.high else 0) >= figure }
   }
 
-  reached = pay_reaching(estimate, quarters)
   at_least = floor_at(estimate.ranges, quarters)
   at_most = ceiling_at(estimate.ranges, quarters)
-  proof cut_follows_ads(estimate, quarters, reached else 1)
-  Quartile { estimate: reached, at_least, at_most }
+  (some(low), some(high)) = (at_least, at_most)
+    else return Quartile { estimate: none, at_least, at_most }
+
+  proof weight_follows_ads(estimate, low)
+  proof weight_follows_ads(estimate, high + 1)
+  prove any range in ranges { range.low is some(floor) and floor <= low }
+  prove any range in ranges { range.high is some(ceiling) and ceiling >= high }
+  Quartile { estimate: pay_reaching(estimate, quarters, low, high), at_least, at_most }
 }
 
-proof fn cut_follows_ads(estimate: Estimate, quarters: Quarters, figure: Pay) {
-  spec ranges = estimate.ranges
-  claim if cuts(estimate, quarters, figure) {
-    4 * ranges.count(range => range.high is some(high) and high < figure)
-      < quarters * ranges.size
-      <= 4 * ranges.count(range => (range.low else 0) <= figure)
-  }
-
-  claim if cuts(estimate, quarters, figure) {
-    any range in ranges { (range.high else 0) >= figure }
-  }
-
-  weight_follows_ads(estimate, figure)
-  if every range in ranges { (range.high else 0) < figure } {
-    no_ceiling_is_invented(estimate, figure, figure + 1)
-  }
-}
-
-// Returns the lowest pay with this many quarters of the weight at or below it. Returns none if
-// that's in a tail, where any figure would give an open ad a limit.
-fn pay_reaching(estimate: Estimate, quarters: Quarters) -> Pay? {
-  spec ranges = estimate.ranges
-  claim is_cut(estimate, quarters, result)
-
-  // A tail only reaches a quartile that the ads leave open on its side.
-  spec has_limits = 4 * ranges.count(range => range.low is none)
-    < quarters * ranges.size
-    <= 4 * ranges.count(range => range.high is not none)
-  claim if has_limits { result is not none }
+// Returns the lowest pay with this many quarters of the weight at or below it.
+fn pay_reaching(estimate: Estimate, quarters: Quarters, low: Pay, high: Pay) -> Pay {
+  spec needed = quarters * ad_weight * estimate.ranges.size
+  proved require 4 * estimate.possibly_below(low) < needed <= 4 * estimate.surely_below(high + 1)
+  proved require any range in estimate.ranges { range.low is some(floor) and floor <= low }
+  proved require any range in estimate.ranges { range.high is some(ceiling) and ceiling >= high }
+  claim low <= result <= high and cuts(estimate, quarters, result)
 
   weight = estimate.total_weight() / 4 * quarters
-  figure = first_where(1, max_pay, salary => estimate.weight_below(salary + 1).least >= weight)
-  is_in_upper_tail = estimate.weight_below(figure + 1).least < weight
-  is_in_lower_tail = estimate.weight_below(figure).most >= weight
-  prove every other: Pay {
-    if cuts(estimate, quarters, other) { other == figure }
-  } by {
-    if other < figure { weight_below_rises(estimate, other + 1, figure) }
-    if figure < other {
-      weight_below_rises(estimate, figure + 1, other)
-      weight_follows_ads(estimate, other)
-    }
-  }
-
-  prove if has_limits { not is_in_upper_tail and not is_in_lower_tail } by {
-    weight_follows_ads(estimate, figure)
-    weight_follows_ads(estimate, figure + 1)
-    prove not is_in_upper_tail
-    prove any range in ranges { range.low is some(low) and low <= figure }
-    prove any range in ranges { range.high is some(high) and figure <= high }
-    weight_is_definite(estimate, figure)
-  }
-
-  if is_in_upper_tail or is_in_lower_tail { none } else { figure }
+  figure = first_where(low, high, salary => estimate.weight_below(salary + 1).least >= weight)
+  proof weight_is_definite(estimate, figure)
+  figure
 }
 
 // Returns the quartile if every job pays the least that its ad allows.

@@ -26,13 +26,9 @@ test "a tail of exactly a quarter holds the lower quartile, but not the upper" {
   expect figures_for(ranges) == (none, 60_000)
 }
 
-test "open ads that follow the others leave a quartile an estimate, but no limit" {
-  floors = List.filled(3, at_least(50_000))
-  expect quartiles_of(Estimate(floors + [between(50_000, 200_000)])).upper
-    is Quartile { estimate: some(100_000..=199_999), at_least: some(50_000), at_most: none }
-
-  // A narrow ad holds less of them, and 29% of the weight stays in the tail.
-  expect quartiles_of(Estimate(floors + [between(50_000, 60_000)])).upper
+test "open ads leave a quartile undetermined, however far they follow the others" {
+  ranges = List.filled(3, at_least(50_000)) + [between(50_000, each(60_000, 200_000))]
+  expect quartiles_of(Estimate(ranges)).upper
     == Quartile { estimate: none, at_least: 50_000, at_most: none }
 }
 
@@ -52,17 +48,21 @@ test "the limits are the quartiles of the floors and of the ceilings" (quotes: Q
 
 // Steps through every pay, so it's only for small figures.
 fn lowest_pay_with(estimate: Estimate, part: F64) -> Pay? {
+  ad_count = F64(estimate.ranges.size)
+  if F64(estimate.ranges.count(range => range.low is none)) >= part * ad_count { return none }
+  if F64(estimate.ranges.count(range => range.high is none)) > (1.0 - part) * ad_count {
+    return none
+  }
+
   total = F64(estimate.total_weight())
-  if F64(estimate.lower_tail()?.weight else 0) >= part * total { return none }
-  if F64(estimate.upper_tail()?.weight else 0) > (1.0 - part) * total { return none }
   for figure in 1..=1200 {
     if F64(estimate.weight_below(figure + 1).least) >= part * total { return figure }
   }
 
-  panic("what isn't in a tail is within the ads' figures")
+  panic("a quartile that isn't open is within the ads' figures")
 }
 
-test "the quartiles agree with a plain search outside the tails" (quotes: Quotes) {
+test "the quartiles agree with a plain search, unless the ads leave them open" (quotes: Quotes) {
   ranges = ranges_of(quotes).map(range => {
     Range { low: range.low.map(low => low / 100), high: range.high.map(high => high / 100) }
   })

@@ -24,9 +24,14 @@ printf 'role,employer,min,max,per\nAny,a,1,1000000000000,year\nAny,b,1,,year\nAn
 "$PROGRAM" wide.csv --offer 1000000000000 > wide.svg
 grep -qF '(1 to 1,000,000,000,000)' wide.svg
 
-# All three ads allow a pay of 1, so nearly all of their weight gathers there.
+# A third of those ads are open on each side, which leaves both quartiles open.
 "$PROGRAM" wide.csv --quartiles --table > wide.txt
-grep -q '^Any  *3  about 1  1 to 1,000,000,000,000  *about 1  *about 1$' wide.txt
+grep -q '^Any  *3  about 1  1 to 1,000,000,000,000  *undetermined  *undetermined$' wide.txt
+
+# A fifth doesn't. All five ads allow a pay of 1, so nearly all of their weight gathers there.
+printf 'Any,d,1,1000000000000,year\nAny,e,1,1000000000000,year\n' >> wide.csv
+"$PROGRAM" wide.csv --quartiles --table > wide.txt
+grep -q '^Any  *5  about 1  1 to 1,000,000,000,000  *about 1  *about 1$' wide.txt
 
 # Of these 100,000 worded ads, every tenth is unread, and every tenth from the first has no pay.
 awk 'BEGIN {
