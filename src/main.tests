@@ -1103,3 +1103,28 @@ test "a quartile is undetermined from the ad that leaves it open, and not before
     expect run_command("--table --quartiles", input: input) == CommandResult { stdout }
   })
 }
+
+const headings_again = "this row is a second line of headings, with both \"role\" and \"employer\""
+
+test "joined files stop a run on worded pay at the second line of headings" with scenarios {
+  reordered = """
+    role,employer,salary
+    Nurse,Alder,80k
+    role,salary,employer
+    Nurse,90k,Birch
+    Nurse,95k,Cedar
+    """
+  respelled = """
+    role,employer,salary
+    Nurse,Alder,80k
+    Nurse,Birch,90k
+    \u{feff}Role,EMPLOYER,Pay
+    Nurse,Cedar,95k
+    """
+  with_tool(() => {
+    expect run_command("--pay salary --table", input: reordered)
+      == refusal(1, "line 3: {headings_again}")
+    expect run_command("--pay salary --list", input: respelled)
+      == refusal(1, "line 4: {headings_again}")
+  })
+}
