@@ -1128,3 +1128,51 @@ test "joined files stop a run on worded pay at the second line of headings" with
       == refusal(1, "line 4: {headings_again}")
   })
 }
+
+type HeadingStyle = plain | shouted | padded | quoted | marked(MarkIndex)
+
+fn HeadingStyle.spell(self, name: Str) -> Text {
+  match self {
+    :plain => name
+    :shouted => name.upper_ascii()
+    :padded => " {name}\u{a0}"
+    :quoted => "\"{name}\""
+    :marked(mark) => "{unseen_marks[mark]}{name[..1]}{unseen_marks[mark]}{name[1..]}"
+  }
+}
+
+type OtherColumn = salary | min | max | per | location | url
+type OtherColumns = List<OtherColumn> where it.size <= 6
+
+// The first line of another file of ads, which may have any number of columns, in any order.
+data Headings { others: OtherColumns, role: (u8, HeadingStyle), employer: (u8, HeadingStyle) }
+
+fn Headings.line(self) -> Text {
+  var cells: List<Text> = @others.map(column => "{column.name}")
+  for (name, (place, style)) in [("role", @role), ("employer", @employer)] {
+    cells.insert(Int(place) % (cells.size + 1), style.spell(name))
+  }
+
+  cells.join(",")
+}
+
+test "a line of headings is never an ad, whatever its columns and spelling" (headings: Headings)
+    with scenarios {
+  (options, first_file) = each(
+    ("--pay salary --list", "role,employer,salary\nCook,Inn,9k OTE\n"),
+    ("--pay salary", "salary,employer,role,per\n20,Inn,Cook,hour\n"),
+    ("--table", "{header}Cook,Inn,20,20,hour\n"),
+  )
+  with_tool(() => {
+    expect run_command(options, input: "{first_file}{headings.line()}\n")
+      == refusal(1, "line 3: {headings_again}")
+  })
+}
+
+test "a row that doesn't have both headings as whole cells is an ad" with scenarios {
+  names = each("Role,Role", "Cook,Employer", "Role model,Employer", "\"role,employer\",Inn")
+  with_tool(() => {
+    expect run_command("--pay salary --table", input: "role,employer,salary\n{names},50k\n").stdout
+      .contains(" from 1 distinct ad,")
+  })
+}
