@@ -19,10 +19,12 @@ None.
 13. The lower quartile is never above the upper, and an estimated median is never outside them.
 14. The table and the picture give the same quartiles, and `--quartiles` changes no other figure.
 15. A quartile has a figure exactly when the ads give it both a floor and a ceiling.
+16. A line of headings is never counted as an ad.
 
 ## Other rules
 - A `min` or `max` of 0 is no limit, as job boards export it. An ad with no limits is left out and counted, and so a role with only such ads isn't shown.
 - Any other mistake in a row, except unread pay, stops the run with its line number. So do two ads in different currencies. A blank currency is taken to match, and that of an ad with no pay or unread pay doesn't count.
+- A second line of headings is reported as that, even if it has another number of cells. If it isn't valid CSV, as when a byte-order mark comes before a quote, the run stops for that reason instead.
 - A column that's used may not be repeated. Others may.
 - An amount has at most four decimals, and no currency sign unless it's in worded pay. Commas may only mark thousands, and `k` means a thousand.
 - A point may mark thousands if the amount is one to three digits (the first not 0), the point, and exactly three digits, with no `k`. So 85.125k, 85000.000 and 0.000 are read with decimals.

@@ -24,6 +24,7 @@ pub data Invalid { line: Int, problem: Problem }
 
 pub type Problem =
   | missing_column(Text)
+  | headings_again
   | no_role
   | refused(pay.Refusal)
   | not_a_period(Text)
@@ -33,6 +34,7 @@ pub type Problem =
 pub fn Problem.message(self) -> Text {
   match self {
     :missing_column(name) => "there's no column called \"{name}\""
+    :headings_again => "this row is a second line of headings, with both \"role\" and \"employer\""
     :no_role => "the role is blank"
     :refused(refusal) => refusal.message()
     :not_a_period(text) => "per must be hour, day, week, month or year, but is \"{text}\""
@@ -71,6 +73,11 @@ pub fn read(text: Str, schedule: Schedule, pay_column: Text? = none) -> Listing 
   headings = read_headings(edit reader, required_columns(pay_heading))
   var listing = Listing { is_worded: pay_heading is not none }
   while reader.next() {
+    // This comes first, since a file that's joined on may have another number of columns.
+    if has_heading(reader.row, "role") and has_heading(reader.row, "employer") {
+      fail Invalid { line: reader.line, problem: :headings_again }
+    }
+
     if reader.row.size != headings.size {
       fail csv.ParseError { line: reader.line, kind: :wrong_cell_count }
     }
@@ -87,6 +94,19 @@ pub fn read(text: Str, schedule: Schedule, pay_column: Text? = none) -> Listing 
 }
 
 fn as_heading(name: Str) -> Text { unicode.lower(spelling.visible(name)) }
+
+// Every cell of the file comes here, and tidying a column of long descriptions would be slow.
+fn has_heading(cells: [Text], name: Str) -> Bool {
+  cells.any(text => not has_other_letter(text, name) and as_heading(text) == name)
+}
+
+fn has_other_letter(text: Str, name: Str) -> Bool {
+  text.chars.any(
+    char => unicode.is_letter(char)
+      and not unicode.is_default_ignorable(char)
+      and not name.chars.has(unicode.lower_char(char))
+  )
+}
 
 // Columns that aren't used may share a name, which `csv.named_reader` would refuse.
 fn read_headings(edit reader: csv.Reader, required: List<Text>) -> List<Text> {
