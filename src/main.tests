@@ -1176,3 +1176,43 @@ test "a row that doesn't have both headings as whole cells is an ad" with scenar
       .contains(" from 1 distinct ad,")
   })
 }
+
+test "a short first figure leaves worded pay unread, even with no sign" with scenarios {
+  input = """
+    role,employer,salary,per
+    Nurse,,"80-100,000 a year",
+    Nurse,,"80-100,000+ a year",
+    Nurse,,"20-25,000",year
+    Nurse,,"Up to 999 a year",
+    Nurse,,"1,000 a year",
+    Nurse,,"80-100k",
+    Nurse,,"0-100,000 a year",
+    Nurse,,"20-25",hour
+    Nurse,,"90-100,000 a month",
+    Nurse,,"9,000,000 a year",
+    """
+  stdout = """
+    Line  Read as             Text
+       2  unread              80-100,000 a year
+       3  unread              80-100,000+ a year
+       4  unread              20-25,000
+       5  unread              Up to 999 a year
+       6  exactly 1,000       1,000 a year
+       7  80,000 to 100,000   80-100k
+       8  at most 100,000     0-100,000 a year
+       9  41,600 to 52,000    20-25
+      10  1,080 to 1,200,000  90-100,000 a month
+      11  exactly 9,000,000   9,000,000 a year
+
+    """
+  stderr = """
+    ridgelines: line 2: "80-100,000 a year" is unread: 80 a year isn't from 1,000 to 5,000,000
+    ridgelines: line 3: "80-100,000+ a year" is unread: 80 a year isn't from 1,000 to 5,000,000
+    ridgelines: line 4: "20-25,000" is unread: 20 a year isn't from 1,000 to 5,000,000
+    ridgelines: line 5: "Up to 999 a year" is unread: 999 a year isn't from 1,000 to 5,000,000
+
+    """
+  with_tool(() => {
+    expect run_command("--pay salary --list", input: input) == CommandResult { stdout, stderr }
+  })
+}
