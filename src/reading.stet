@@ -60,6 +60,12 @@ pub fn read(text: Str, per: Str, currency_cell: Str, schedule: Schedule) -> Read
     if phrase.read(text) returns parts { has_own_limits(range, parts, per, schedule) }
   }
 
+  // However it's worded, pay that's read has no limit under 1,000 a year.
+  claim if succeeds and result is :paid(range, _) {
+    (range.low is none or range.low is some(low) and low >= 1000)
+      and (range.high is none or range.high is some(high) and high >= 1000)
+  }
+
   if not text.chars.any(char => unicode.is_digit(char)) { return :no_pay }
   parts = phrase.read(text) catch misfit { return :unread(:misfit(misfit)) }
   limits = range_of(parts, per, schedule) catch Reason(reason) { return :unread(reason) }
