@@ -14,7 +14,7 @@ None.
 8. A median that hangs on a nearly even split is never shown as an estimate, and one that the ads fix to within 1% always is.
 9. The limits on what my offer beats are true whatever each job really pays within its ad, and the estimate is never outside them.
 10. Worded pay is read whole or not at all. No unknown word or spare figure is ever skipped.
-11. Worded pay gives the same figures and ridges as its limits would in `min`, `max` and `per`. Open-ended wording never gains a limit.
+11. Worded pay that's read gives the same figures and ridges as its limits would in `min`, `max` and `per`. Open-ended wording never gains a limit.
 12. Every ad is used or counted as left out, exactly once, and every unread one is named.
 13. The lower quartile is never above the upper, and an estimated median is never outside them.
 14. The table and the picture give the same quartiles, and `--quartiles` changes no other figure.
@@ -35,7 +35,7 @@ None.
 - A period on a range's first figure alone, as in "$25/hr - $30", is unread.
 - With `--pay`, a row's `per` is only read, and so only checked, if the text has a figure above 0 and no period.
 - The Y of "X-Y+" isn't a limit, so 15,000, 1,000 and 5,000,000 don't apply to it. It still has to be a valid amount, and either 0 or at least X. Those three bounds apply to the rounded yearly limits.
-- With `--pay`, a sign in the `currency` column means what it does in the text. That column doesn't bring in the bounds of 1,000 and 5,000,000.
+- With `--pay`, a sign in the `currency` column means what it does in the text. That column doesn't bring in the bound of 5,000,000.
 - With `--pay`, an ad with pay is unread if its own signs, codes and `currency` cell disagree. One whose figures leave no limit, such as "$0 GBP", still has no pay.
 - "From X+", "starting at X+" and "at least X+" are floors of X.
 - A digit of any script counts as a digit, so "８０k" is unread and not an ad with no pay.

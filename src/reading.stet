@@ -7,8 +7,10 @@ import ./phrase { Phrase }
 // A lower figure with no period is likely to be for a shorter one than a year.
 const least_guessed_yearly = 15_000
 
-// In the currencies that the text can name, yearly pay outside these is likely to be a slip.
+// Lower yearly pay is likely to be a figure that was cut short, as in "80-100,000".
 const least_plausible = 1000
+
+// In the currencies that the text can name, higher yearly pay is likely to be a slip.
 const most_plausible = 5_000_000
 
 pub type Reading = paid(range: Range, currency: Currency) | no_pay | unread(Reason)
@@ -102,7 +104,7 @@ fn range_of(parts: Phrase, per: Str, schedule: Schedule) -> Range? {
   for end in [low, high] {
     limit = end else continue
     if stated is none and limit < least_guessed_yearly { fail Reason.no_period }
-    if not parts.currencies.is_empty() and not (least_plausible <= limit <= most_plausible) {
+    if limit < least_plausible or (limit > most_plausible and not parts.currencies.is_empty()) {
       fail Reason.implausible(limit)
     }
   }

@@ -30,7 +30,7 @@ test "only text with no digit at all is taken to give no pay" {
 test "the text's period comes first, then the row's, and then a year" {
   expect range_in("20k a year", per: each("", "month", "fortnight")) == exactly(20_000)
   expect range_in("20k", per: "Monthly") == exactly(240_000)
-  expect range_in("20", per: "year") == exactly(20)
+  expect range_in("2,000", per: "year") == exactly(2000)
   expect range_in("20k") == exactly(20_000)
   expect reading_of("20k", per: "fortnight") fails NotAPeriod {}
   expect reading_of(each("0", "None"), per: "fortnight") == :no_pay
@@ -49,7 +49,14 @@ test "a sign or a code holds the limits to between 1,000 and 5,000,000 a year" {
   expect reading_of("{currency}20k - 5,000,001") == :unread(:implausible(5_000_001))
   expect reading_of("up to {currency}52,000", per: "hour") == :unread(:implausible(108_160_000))
   expect range_in("{currency}20k - 9,000k+") == at_least(20_000)
-  expect range_in("999 - 5,000,001 a year") == between(999, 5_000_001)
+}
+
+test "with no sign or code, only the bound of 1,000 a year holds" {
+  expect range_in("1,000 - 5,000,001 a year") == between(1000, 5_000_001)
+  expect range_in("999.50 a year") == exactly(1000)
+  expect reading_of("999 - 5,000,001 a year") == :unread(:implausible(999))
+  expect reading_of("20", per: "year") == :unread(:implausible(20))
+  expect reading_of("80-100,000 a month") == :unread(:implausible(960))
 }
 
 test "an ad with pay is unread if its signs, its codes and its currency cell disagree" {
