@@ -480,10 +480,10 @@ test "a quartile has a line even where its ridge is flat, and none in a tail" {
   expect open.quartile_places().is_empty()
 }
 
-// Returns the x, the foot and the top of each dotted line that's painted after the last ridge.
-fn dotted_lines(svg: Str) -> List<(F64, F64, F64)> {
+// Returns the x, the foot and the top of each such dotted line that's painted after the last ridge.
+fn dotted_lines(svg: Str, kind: Str) -> List<(F64, F64, F64)> {
   top_layer = svg.split_text("<polygon").list().last() else ""
-  top_layer.split_text("class='quartile-behind'")
+  top_layer.split_text("class='{kind}-behind'")
     .list()[1..]
     .map(
       rest => (
@@ -497,7 +497,7 @@ fn dotted_lines(svg: Str) -> List<(F64, F64, F64)> {
 test "every quartile's line is in view, or else is dotted over the ridges" (roles: Roles) {
   svg = as_svg(comparison_of(roles.map(quotes => ranges_of(quotes))), "", with_quartiles: true)
   rows = drawn_rows(svg)
-  dotted = dotted_lines(svg)
+  dotted = dotted_lines(svg, "quartile")
   for at, row in rows {
     heights = attributes(row.source, "<line class=\"quartile\"", "y2")
     for line, x in row.quartile_places() {
@@ -519,8 +519,31 @@ test "every quartile's line is in view, or else is dotted over the ridges" (role
 test "a quartile behind a taller ridge is dotted, and the others aren't" {
   wide: List<Range> = [exactly(50_000)] + List.filled(3, exactly(100_000))
   svg = as_svg(comparison_of([wide, [exactly(50_000)]]), "", with_quartiles: true)
-  [(x, foot, _)] = dotted_lines(svg) else panic("one dotted line")
+  [(x, foot, _)] = dotted_lines(svg, "quartile") else panic("one dotted line")
   expect Ruler(svg).puts(50_000.0, x) and foot == drawn_rows(svg)[0].baseline
+}
+
+// The first role's ridge stands in front of the second's, and covers its median of about 90,100.
+fn roles_with_a_covered_median() -> List<List<Range>> {
+  [
+    [between(80_000, 90_000)],
+    [
+      between(100_000, 110_000),
+      between(80_000, 100_000),
+      between(65_000, 85_000),
+      between(110_000, 140_000),
+      between(65_000, 75_000),
+    ],
+  ]
+}
+
+test "a median behind a taller ridge is dotted, and the one in front isn't" {
+  compared = comparison_of(roles_with_a_covered_median())
+  svg = as_svg(compared, "", with_quartiles: each(false, true))
+  median = compared.rows[0].median.estimate else panic("the median has an estimate")
+  [(x, foot, top)] = dotted_lines(svg, "median") else panic("one dotted median")
+  expect Ruler(svg).puts(F64(median), x) and foot == drawn_rows(svg)[0].baseline
+  expect foot - top >= 6.0
 }
 
 test "a quartile's line is lighter than the median's, and is painted between it and the ridge" {
