@@ -494,26 +494,52 @@ fn dotted_lines(svg: Str, kind: Str) -> List<(F64, F64, F64)> {
     )
 }
 
-test "every quartile's line is in view, or else is dotted over the ridges" (roles: Roles) {
-  svg = as_svg(comparison_of(roles.map(quotes => ranges_of(quotes))), "", with_quartiles: true)
-  rows = drawn_rows(svg)
-  dotted = dotted_lines(svg, "quartile")
-  for at, row in rows {
-    heights = attributes(row.source, "<line class=\"quartile\"", "y2")
-    for line, x in row.quartile_places() {
-      top = row.baseline + heights[line]
-      is_dotted = dotted.any(((dotted_x, foot, dotted_top)) => {
-        dotted_x == x and foot == row.baseline and (dotted_top - top).abs() < 0.11
+// A median's or a quartile's line, with its ends on the page.
+data Line { x: F64, foot: F64, top: F64, is_dotted: Bool }
+
+fn Drawn.lines(self, svg: Str) -> List<Line> {
+  ["quartile", "median"].flat_map(kind => {
+    element = "<line class=\"{kind}\""
+    (places, heights) = (attributes(@source, element, "x1"), attributes(@source, element, "y2"))
+    List.filled_by(places.size, at => {
+      (x, top) = (places[at], @baseline + heights[at])
+      is_dotted = dotted_lines(svg, kind).any(((dotted_x, foot, dotted_top)) => {
+        dotted_x == x and foot == @baseline and (dotted_top - top).abs() < 0.11
       })
+
+      Line { x, foot: @baseline, top, is_dotted }
+    })
+  })
+}
+
+test "every median's and quartile's line is in view, or else is dotted over the ridges" (
+  roles: Roles,
+) {
+  compared = comparison_of(roles.map(quotes => ranges_of(quotes)))
+  svg = as_svg(compared, "", with_quartiles: each(false, true))
+  rows = drawn_rows(svg)
+  for at, row in rows {
+    for line in row.lines(svg) {
+      expect line.foot - line.top > 5.99
 
       // The line's true x is within 0.05 of the one that's written.
-      in_view = [x - 0.05, x + 0.05].map(near => {
-        (rows[at + 1..].map(front => front.top_at(near)).min() else row.baseline) - top
+      in_view = [line.x - 0.05, line.x + 0.05].map(near => {
+        cover = rows[at + 1..].map(front => front.top_at(near)).min() else line.foot
+        min(cover, line.foot) - line.top
       })
 
-      expect in_view.any(length => if is_dotted { length < 6.1 } else { length > 5.9 })
+      expect in_view.any(length => if line.is_dotted { length < 6.1 } else { length > 5.9 })
     }
   }
+}
+
+test "a median has a line even where its ridge is flat, which isn't dotted if it's in the clear" {
+  sides = List.filled(100, exactly(40_000)) + List.filled(100, exactly(400_000))
+  svg = as_svg(comparison_of([sides + [exactly(100_000)]]), "")
+  [row] = drawn_rows(svg) else panic("one row")
+  [line] = row.lines(svg) else panic("one line")
+  expect row.top_at(line.x) > row.baseline - 6.0
+  expect (line.foot - line.top - 6.0).abs() < 0.01 and not line.is_dotted
 }
 
 test "a quartile behind a taller ridge is dotted, and the others aren't" {
