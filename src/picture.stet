@@ -28,9 +28,9 @@ const tip_clearance = 24.0
 // The column that says how much of each role the offer beats.
 const standing_width = 84.0
 
-// A quartile can lie where its ridge is flat, and still needs a line. This is less than the 8
-// pixels that are kept clear below a peak behind it.
-const min_quartile_height = 6.0
+// A median or a quartile can lie where its ridge is flat, and still needs a line. This is less than
+// the 8 pixels that are kept clear below a peak behind it.
+const min_upright_height = 6.0
 
 // A longer name is cut short, and shown in full when the pointer is on its ridge.
 const max_name_columns = 44
@@ -45,9 +45,8 @@ pub fn as_svg(comparison: Comparison, title: Str, with_quartiles: Bool = false) 
   key = key_lines(comparison.offer, with_quartiles)
   footer = footer_height + F64(key.size) * line_height
   height = px(header_height + bottom + footer)
-  uprights: List<List<Upright>> = List.filled_by(comparison.rows.size, at => {
-    if not with_quartiles { return [] }
-    quartile_uprights(comparison.rows[at], plan.outlines[at], plan.axis)
+  uprights = List.filled_by(comparison.rows.size, at => {
+    uprights_for(comparison.rows[at], plan.outlines[at], plan.axis, with_quartiles)
   })
 
   rows = List.filled_by(comparison.rows.size, at => {
@@ -67,7 +66,7 @@ pub fn as_svg(comparison: Comparison, title: Str, with_quartiles: Bool = false) 
     <text class="title" x="{margin}" y="46">{title}</text>
     <text x="{margin}" y="68">{wording.basis_text(comparison)}</text>
     <g transform="translate({px(left)} {header_height})">
-    {draw_axis(plan.axis, bottom)}{rows}{draw_hidden_quartiles(uprights, plan)}{offer}</g>
+    {draw_axis(plan.axis, bottom)}{rows}{draw_hidden_uprights(uprights, plan)}{offer}</g>
     {draw_key(header_height + bottom + 56.0, key)}</svg>
 
     """
@@ -102,7 +101,7 @@ fn draw_row(row: Row, uprights: [Upright], plan: Layout, at: Int, gutter: F64) -
     <line class="baseline" x2="{axis.width}"/>
     {arrows_for(row.estimate).map(arrow => draw_arrow(arrow, plan.axis, gutter))}
     {draw_ridge(outline, color)}
-    {uprights.map(upright => draw_quartile(upright))}{draw_median(row, outline, plan.axis)}
+    {uprights.map(upright => draw_upright(upright))}
     {draw_label(row, color, gutter)}</g>
 
     """
@@ -126,46 +125,57 @@ fn color_for(row: Row, at: Int, row_count: Int) -> Text {
   "hsl({px(250.0 - 240.0 * depth)}, {px(26.0 + 56.0 * depth * depth)}%, {px(60.0 + 18.0 * depth)}%)"
 }
 
-fn draw_median(row: Row, outline: Outline, pay_axis: Axis) -> Html {
-  x = pay_axis.x_of(row.median.estimate else return "")
-  "<line class='median' x1='{px(x)}' x2='{px(x)}' y1='0' y2='{px(-height_at(outline, x))}'/>"
-}
+// A median's or a quartile's line, which rises from its row's baseline.
+data Upright { kind: UprightKind, x: F64, height: F64 }
 
-// A quartile's line, which rises from its row's baseline.
-data Upright { x: F64, height: F64 }
+type UprightKind = median | quartile
 
-fn quartile_uprights(row: Row, outline: Outline, pay_axis: Axis) -> List<Upright> {
-  Quartiles { lower, upper } = quartiles_of(row.estimate)
-  [lower, upper].filter_map(quartile => {
-    x = pay_axis.x_of(try quartile.estimate)
-    Upright { x, height: max(height_at(outline, x), min_quartile_height) }
+// The median comes last, so that it's painted over a quartile at the same pay.
+fn uprights_for(row: Row, outline: Outline, pay_axis: Axis, with_quartiles: Bool) -> List<Upright> {
+  var figures = List<(UprightKind, Pay?)>()
+  if with_quartiles {
+    Quartiles { lower, upper } = quartiles_of(row.estimate)
+    figures.extend([(:quartile, lower.estimate), (:quartile, upper.estimate)])
+  }
+
+  figures.push((:median, row.median.estimate))
+  figures.filter_map(((kind, figure)) => {
+    x = pay_axis.x_of(try figure)
+    Upright { kind, x, height: max(height_at(outline, x), min_upright_height) }
   })
 }
 
-fn draw_quartile(upright: Upright) -> Html {
+fn draw_upright(upright: Upright) -> Html {
   (x, top) = (px(upright.x), px(-upright.height))
-  "<line class='quartile' stroke='#1f2733' stroke-opacity='0.5' x1='{x}' x2='{x}' y1='0' y2='{top}'/>"
+  match upright.kind {
+    :median => "<line class='median' x1='{x}' x2='{x}' y1='0' y2='{top}'/>"
+    :quartile => "<line class='quartile' stroke='#1f2733' stroke-opacity='0.5' x1='{x}' x2='{x}' y1='0' y2='{top}'/>"
+  }
 }
 
-// The spacing doesn't keep the quartiles in view, so a hidden one is dotted over all the ridges.
-fn draw_hidden_quartiles(uprights: [List<Upright>], plan: Layout) -> List<Html> {
+// The spacing doesn't keep these lines in view, so a hidden one is dotted over all the ridges.
+fn draw_hidden_uprights(uprights: [List<Upright>], plan: Layout) -> List<Html> {
   var parts = List<Html>()
   for at, in_row in uprights {
-    baseline = baseline_of(plan, at)
     for upright in in_row.filter(line => is_hidden(line, plan, at)) {
-      path = "M{px(upright.x)},{px(baseline)}V{px(baseline - upright.height)}"
-      parts.push(
-        "<path class='quartile-behind' stroke='#1f2733' stroke-opacity='0.7' stroke-dasharray='1 2' d='{path}'/>"
-      )
+      parts.push(draw_dotted(upright, baseline_of(plan, at)))
     }
   }
 
   parts
 }
 
-// A line is hidden if the ridges in front leave less than `min_quartile_height` of it in view.
+fn draw_dotted(upright: Upright, baseline: F64) -> Html {
+  path = "M{px(upright.x)},{px(baseline)}V{px(baseline - upright.height)}"
+  match upright.kind {
+    :median => "<path class='median-behind' stroke='#1f2733' stroke-width='2.5' stroke-dasharray='2.5 1.5' d='{path}'/>"
+    :quartile => "<path class='quartile-behind' stroke='#1f2733' stroke-opacity='0.7' stroke-dasharray='1 2' d='{path}'/>"
+  }
+}
+
+// A line is hidden if the ridges in front leave less than `min_upright_height` of it in view.
 fn is_hidden(upright: Upright, plan: Layout, at: Int) -> Bool {
-  needed_until = baseline_of(plan, at) - upright.height + min_quartile_height
+  needed_until = baseline_of(plan, at) - upright.height + min_upright_height
   for front in at + 1..plan.outlines.size {
     if plan.baselines[front] - spacing.max_height > plan.baselines[at] { break }
     top = baseline_of(plan, front) - height_at(plan.outlines[front], upright.x)
@@ -287,7 +297,7 @@ fn key_lines(offer: Pay?, with_quartiles: Bool) -> List<Html> {
   median_mark = if with_quartiles { "A dark upright line" } else { "An upright line" }
   var lines: List<Html> = [
     "Equal areas are equal parts of a role's ads, on a logarithmic scale. {median_mark} is an estimated median, and brackets give the medians that the ads allow.",
-    "An arrow holds the part that open-ended ads leave beyond a figure, with nothing to say how far.",
+    "A median's line is heavily dotted if another ridge hides it. An arrow holds the part that open-ended ads leave beyond a figure, with nothing to say how far.",
   ]
 
   if with_quartiles {

@@ -192,7 +192,10 @@ test "a median's line stands at its pay, from the baseline up to the ridge" (rol
 
     // The line's true x is within 0.05 of the one that's written.
     (left, right) = (drawn.top_at(x1 - 0.05), drawn.top_at(x1 + 0.05))
-    expect min(left, right) - 0.1 <= drawn.baseline + y2 <= max(left, right) + 0.1
+    least = drawn.baseline - 6.0
+    expect min(min(left, right), least) - 0.1
+      <= drawn.baseline + y2
+      <= min(max(left, right), least) + 0.1
   }
 }
 
@@ -570,6 +573,18 @@ test "a median behind a taller ridge is dotted, and the one in front isn't" {
   [(x, foot, top)] = dotted_lines(svg, "median") else panic("one dotted median")
   expect Ruler(svg).puts(F64(median), x) and foot == drawn_rows(svg)[0].baseline
   expect foot - top >= 6.0
+}
+
+test "a dotted median is heavier than a dotted quartile, and the key explains it" {
+  wide: List<Range> = [exactly(50_000)] + List.filled(3, exactly(70_000))
+  compared = comparison_of(roles_with_a_covered_median() + [wide, [exactly(50_000)]])
+  expect as_svg(compared, "").contains(">A median's line is heavily dotted if ")
+
+  svg = as_svg(compared, "", with_quartiles: true)
+  median = text_between(svg, "class='median-behind'", "/>") else panic("a dotted median")
+  quartile = text_between(svg, "class='quartile-behind'", "/>") else panic("a dotted quartile")
+  expect median.contains("stroke-width='2.5'") and not median.contains("opacity")
+  expect quartile.contains("stroke-opacity='0.7'") and not quartile.contains("width")
 }
 
 test "a quartile's line is lighter than the median's, and is painted between it and the ridge" {
