@@ -483,9 +483,11 @@ test "a quartile has a line even where its ridge is flat, and none in a tail" {
   expect open.quartile_places().is_empty()
 }
 
-// Returns the x, the foot and the top of each such dotted line that's painted after the last ridge.
+// Returns the x, the foot and the top of each such dotted line that's painted after the last ridge
+// and the last of the offer's marks.
 fn dotted_lines(svg: Str, kind: Str) -> List<(F64, F64, F64)> {
-  top_layer = svg.split_text("<polygon").list().last() else ""
+  over_ridges = svg.split_text("<polygon").list().last() else ""
+  top_layer = over_ridges.split_text("<circle").list().last() else ""
   top_layer.split_text("class='{kind}-behind'")
     .list()[1..]
     .map(
@@ -573,6 +575,12 @@ test "a median behind a taller ridge is dotted, and the one in front isn't" {
   [(x, foot, top)] = dotted_lines(svg, "median") else panic("one dotted median")
   expect Ruler(svg).puts(F64(median), x) and foot == drawn_rows(svg)[0].baseline
   expect foot - top >= 6.0
+}
+
+test "a median under the offer's marks is dotted over them, and one that's clear of them isn't" {
+  roles = roles_with_a_covered_median()
+  expect dotted_lines(as_svg(comparison_of(roles, offer: 90_000), ""), "median").size == 1
+  expect dotted_lines(as_svg(comparison_of(roles[..1], offer: 84_900), ""), "median").is_empty()
 }
 
 test "a dotted median is heavier than a dotted quartile, and the key explains it" {
