@@ -538,6 +538,45 @@ test "every median's and quartile's line is in view, or else is dotted over the 
   }
 }
 
+type Nudge = Int where -600 <= it <= 600
+
+test "an offer beside a median or a quartile leaves every line in view, or else dotted" (
+  roles: Roles,
+  choice: u8,
+  nudge: Nudge,
+) {
+  ranges = roles.map(quotes => ranges_of(quotes))
+  figures = comparison_of(ranges).rows.flat_map(row => {
+    found = quartiles_of(row.estimate)
+    [row.median.estimate, found.lower.estimate, found.upper.estimate].filter_map(figure => figure)
+  })
+
+  if figures.is_empty() { return }
+  offer = figures[Int(choice) % figures.size] + nudge
+  svg = as_svg(comparison_of(ranges, offer), "", with_quartiles: true)
+  rows = drawn_rows(svg)
+  (mark_x, mark_ys) = (attributes(svg, "<circle", "cx")[0], attributes(svg, "<circle", "cy"))
+  for at, row in rows {
+    for line in row.lines(svg).filter(line => not line.is_dotted) {
+      // Counts the tenths of a pixel that show. A mark's radius is 5 with its stroke, and it and
+      // the line are each within 0.05 of where they're written.
+      cover = [line.x - 0.05, line.x + 0.05].map(near => {
+        rows[at + 1..].map(front => front.top_at(near)).min() else line.foot
+      })
+
+      end = min(max(cover[0], cover[1]), line.foot)
+      aside = (line.x - mark_x).abs() + 0.1
+      var tenths = 0, y = line.top + 0.05
+      while y < end {
+        if mark_ys.all(mark_y => aside.powi(2) + (y - mark_y).powi(2) > 25.0) { tenths += 1 }
+        y += 0.1
+      }
+
+      expect tenths >= 58
+    }
+  }
+}
+
 test "a median has a line even where its ridge is flat, which isn't dotted if it's in the clear" {
   sides = List.filled(100, exactly(40_000)) + List.filled(100, exactly(400_000))
   svg = as_svg(comparison_of([sides + [exactly(100_000)]]), "")
