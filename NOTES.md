@@ -54,7 +54,7 @@ None.
 - An estimated median is shown to three digits, unless that would put it outside its limits.
 - The lower quartile is the lowest pay with at least a quarter of the estimated weight at or below it, and the upper the lowest with three quarters. An even split doesn't leave one undetermined: it's the gap's lower end.
 - The ads allow a quartile from that of their floors to that of their ceilings. It's worded within those limits as a median is within its own, and its line stands at the unrounded figure.
-- A median's or a quartile's line is at least 6 pixels tall, even where its ridge is flat. If the ridges in front leave less than that in view, it's also dotted over them.
+- A median's or a quartile's line is at least 6 pixels tall, even where its ridge is flat. If the ridges in front and the offer's marks leave less than that in view, it's also dotted over them.
 - An offer beats only pay that's strictly lower. It surely beats an ad whose ceiling is below it, and may beat one that has no floor, or a floor below it.
 - The limits on what an offer beats are those two parts of the role's distinct ads, with the lower rounded down and the higher up. If both are the same ads, there's one figure, rounded as the estimate is.
 - The sharing stops after 1,000 rounds even if it hasn't settled.

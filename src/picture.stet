@@ -32,6 +32,9 @@ const standing_width = 84.0
 // the 8 pixels that are kept clear below a peak behind it.
 const min_upright_height = 6.0
 
+// The radius of one of the offer's marks, with its stroke.
+const mark_radius = 5.0
+
 // A longer name is cut short, and shown in full when the pointer is on its ridge.
 const max_name_columns = 44
 
@@ -53,8 +56,9 @@ pub fn as_svg(comparison: Comparison, title: Str, with_quartiles: Bool = false) 
     draw_row(comparison.rows[at], uprights[at], plan, at, gutter)
   })
 
-  offer: Html = if comparison.offer is some(figure) {
-    draw_offer(figure, comparison.rows, plan, gutter)
+  marks = comparison.offer.map(figure => marks_for(figure, plan))
+  offer: Html = if marks is some(placed) {
+    draw_offer(placed, comparison.rows, plan, gutter)
   } else {
     ""
   }
@@ -66,7 +70,7 @@ pub fn as_svg(comparison: Comparison, title: Str, with_quartiles: Bool = false) 
     <text class="title" x="{margin}" y="46">{title}</text>
     <text x="{margin}" y="68">{wording.basis_text(comparison)}</text>
     <g transform="translate({px(left)} {header_height})">
-    {draw_axis(plan.axis, bottom)}{rows}{draw_hidden_uprights(uprights, plan)}{offer}</g>
+    {draw_axis(plan.axis, bottom)}{rows}{offer}{draw_hidden_uprights(uprights, plan, marks)}</g>
     {draw_key(header_height + bottom + 56.0, key)}</svg>
 
     """
@@ -153,11 +157,11 @@ fn draw_upright(upright: Upright) -> Html {
   }
 }
 
-// The spacing doesn't keep these lines in view, so a hidden one is dotted over all the ridges.
-fn draw_hidden_uprights(uprights: [List<Upright>], plan: Layout) -> List<Html> {
+// The spacing doesn't keep these lines in view, so a hidden one is dotted over everything else.
+fn draw_hidden_uprights(uprights: [List<Upright>], plan: Layout, marks: Marks?) -> List<Html> {
   var parts = List<Html>()
   for at, in_row in uprights {
-    for upright in in_row.filter(line => is_hidden(line, plan, at)) {
+    for upright in in_row.filter(line => is_hidden(line, plan, at, marks)) {
       parts.push(draw_dotted(upright, baseline_of(plan, at)))
     }
   }
@@ -173,16 +177,20 @@ fn draw_dotted(upright: Upright, baseline: F64) -> Html {
   }
 }
 
-// A line is hidden if the ridges in front leave less than `min_upright_height` of it in view.
-fn is_hidden(upright: Upright, plan: Layout, at: Int) -> Bool {
-  needed_until = baseline_of(plan, at) - upright.height + min_upright_height
+// A line is hidden if the ridges in front and the offer's marks leave less than
+// `min_upright_height` of it in view.
+fn is_hidden(upright: Upright, plan: Layout, at: Int, marks: Marks?) -> Bool {
+  top = baseline_of(plan, at) - upright.height
+  var in_view = upright.height
   for front in at + 1..plan.outlines.size {
     if plan.baselines[front] - spacing.max_height > plan.baselines[at] { break }
-    top = baseline_of(plan, front) - height_at(plan.outlines[front], upright.x)
-    if top < needed_until { return true }
+    cover = baseline_of(plan, front) - height_at(plan.outlines[front], upright.x)
+    in_view = min(in_view, cover - top)
   }
 
-  false
+  if in_view < min_upright_height { return true }
+  under_marks = marks?.length_over(upright.x, top, top + in_view) else 0.0
+  in_view - under_marks < min_upright_height
 }
 
 // A tail is an arrow that leaves the axis, since it has no last value to be drawn at.
@@ -270,15 +278,36 @@ fn gutter_width(rows: [Row]) -> F64 {
   F64(widest) + tip_clearance
 }
 
-// This is painted over all the ridges. Their spacing keeps each mark's own outline in view.
-fn draw_offer(offer: Pay, rows: [Row], plan: Layout, gutter: F64) -> Html {
+// The offer has a mark on each ridge's outline, and those go down the page with the rows.
+data Marks { offer: Pay, x: F64, ys: List<F64> }
+
+fn marks_for(offer: Pay, plan: Layout) -> Marks {
   x = plan.axis.x_of(offer)
+  ys = List.filled_by(plan.outlines.size, at => {
+    baseline_of(plan, at) - height_at(plan.outlines[at], x)
+  })
+
+  Marks { offer, x, ys }
+}
+
+// Returns how much of an upright line the marks cover. Where two of them overlap, both count.
+fn Marks.length_over(self, x: F64, top: F64, foot: F64) -> F64 {
+  if (x - @x).abs() >= mark_radius { return 0.0 }
+  reach = (mark_radius.powi(2) - (x - @x).powi(2)).sqrt()
+  first = @ys.partition_point(y => y + reach <= top)
+  last = @ys.partition_point(y => y - reach < foot)
+  @ys[first..last].sum(y => min(y + reach, foot) - max(y - reach, top))
+}
+
+// This is painted over all the ridges. Their spacing keeps each mark's own outline in view.
+fn draw_offer(placed: Marks, rows: [Row], plan: Layout, gutter: F64) -> Html {
+  Marks { offer, x, ys } = placed
   right = axis.width + gutter + standing_width
   var marks = List<Html>()
   for at, row in rows {
     baseline = baseline_of(plan, at)
     marks.push("""
-      <circle class="offer-mark" fill="{color_for(row, at, rows.size)}" cx="{px(x)}" cy="{px(baseline - height_at(plan.outlines[at], x))}" r="4"/>
+      <circle class="offer-mark" fill="{color_for(row, at, rows.size)}" cx="{px(x)}" cy="{px(ys[at])}" r="4"/>
       <text class="offer" x="{right}" y="{px(baseline)}" text-anchor="end">{wording.standing_text(row.estimate, offer)}</text>
       <text class="small" x="{right}" y="{px(baseline + line_height)}" text-anchor="end">({wording.standing_limits_text(row.estimate, offer)})</text>
 
@@ -297,12 +326,12 @@ fn key_lines(offer: Pay?, with_quartiles: Bool) -> List<Html> {
   median_mark = if with_quartiles { "A dark upright line" } else { "An upright line" }
   var lines: List<Html> = [
     "Equal areas are equal parts of a role's ads, on a logarithmic scale. {median_mark} is an estimated median, and brackets give the medians that the ads allow.",
-    "A median's line is heavily dotted if another ridge hides it. An arrow holds the part that open-ended ads leave beyond a figure, with nothing to say how far.",
+    "A median's line is heavily dotted if it would be hidden. An arrow holds the part that open-ended ads leave beyond a figure, with nothing to say how far.",
   ]
 
   if with_quartiles {
     lines.push(
-      "Lighter upright lines are the lower and upper quartiles, dotted if another ridge hides them. One that the ads leave open on a side is undetermined, and has no line."
+      "Lighter upright lines are the lower and upper quartiles, dotted if they would be hidden. One that the ads leave open on a side is undetermined, and has no line."
     )
   }
 
