@@ -1216,3 +1216,51 @@ test "a short first figure leaves worded pay unread, even with no sign" with sce
     expect run_command("--pay salary --list", input: input) == CommandResult { stdout, stderr }
   })
 }
+
+test "a Turkish name in capitals is the same employer, and the same role" with scenarios {
+  input = """
+    role,employer,min,max,per
+    Mühendis,Arçelik,900k,900k,year
+    Mühendis,ARÇELİK,900k,900k,year
+    Mühendis,Vestel,600k,600k,year
+    Mühendis,Beko,700k,700k,year
+    Satış,Beko,400k,400k,year
+    SATIŞ,Vestel,400k,400k,year
+    """
+  stdout = """
+    Role      Ads   Median  The ads allow a median of
+    Mühendis    3  700,000  exactly 700,000
+    Satış       2  400,000  exactly 400,000
+
+    Yearly pay from 5 distinct ads, at 40 hours a week for 52 weeks. Left out: 1 reposting and 0 ads with no pay.
+
+    """
+  with_tool(() => {
+    expect run_command("--table", input: input) == CommandResult { stdout }
+  })
+}
+
+test "the dot on an i doesn't tell two ads apart, and another accent does" with scenarios {
+  input = """
+    role,employer,location,salary
+    Aşçı,Şen,İzmir,500k
+    AŞÇI,ŞEN,IZMIR,500k
+    aşçi,şen,izmir,500k
+    Aşçı,Sen,İzmir,500k
+    Cook,Employer,Ankara,500k
+    Role,Şen,Ankara,500k
+    """
+  stdout = """
+    Line  Read as              Text
+       2  exactly 500,000      500k
+       3  reposting of line 2  500k
+       4  reposting of line 2  500k
+       5  exactly 500,000      500k
+       6  exactly 500,000      500k
+       7  exactly 500,000      500k
+
+    """
+  with_tool(() => {
+    expect run_command("--pay salary --list", input: input) == CommandResult { stdout }
+  })
+}
