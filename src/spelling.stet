@@ -14,5 +14,20 @@ pub fn visible(text: Str) -> Text {
   single_spaced(kept)
 }
 
-// Two spellings of one name have the same key.
-pub fn name_key(name: Str) -> Text { unicode.name_key(visible(name)) }
+const dot_above = '\u{307}'
+
+// Two spellings of one name have the same key. Turkish pairs İ with i and I with ı, where other
+// languages pair I with i, so all four count as one letter.
+pub fn name_key(name: Str) -> Text {
+  folded = unicode.name_key(visible(name))
+  if folded.bytes.is_ascii() { return folded }
+
+  // Decomposed, İ is an i and a dot, which may have other accents between them.
+  var key = "", is_on_i = false
+  for char in unicode.nfd(folded).replace("ı", "i").chars {
+    if unicode.category(char) != :nonspacing_mark { is_on_i = char == 'i' }
+    if not (is_on_i and char == dot_above) { key.push_char(char) }
+  }
+
+  key
+}
