@@ -1,7 +1,7 @@
 # Notes
 
 ## Open questions
-None.
+1. Should `min` and `max` have a bound that catches a wrong period? With yearly ads for 50k to 60k, 51k to 61k, 52k to 62k, 54k to 64k, 55k to 65k, "70k or more" and "75k or more", and one for 50000 to 60000 an hour, only a quarter have no ceiling. So the mistyped ad is the upper quartile's ceiling, and for now that keeps its figure of "about 110,000,000".
 
 ## Rules that must always hold
 1. Every distinct ad counts the same, however wide its range, and only toward pay that it allows.
