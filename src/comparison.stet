@@ -2,11 +2,12 @@
 import ./ads { Listing }
 import ./currency { Currency }
 import ./estimate { Estimate }
-import ./median { Median, median_of }
+import ./median { median_of }
 import ./pay { Pay, Schedule }
+import ./quantile { Quantile }
 import ./roles { Role, distinct_ads, is_same_name, ranges_for }
 
-pub data Row { name: Text, estimate: Estimate, median: Median }
+pub data Row { name: Text, estimate: Estimate, median: Quantile }
 
 pub data Comparison {
   rows: List<Row>,

@@ -1,12 +1,9 @@
 // A role's median: what its ads fix for certain, and the estimate between those limits.
 import ./estimate { Estimate, weight_below_rises, weight_follows_ads, weight_is_definite }
-import ./pay { Pay, Range, max_pay }
+import ./pay { Pay }
+import ./quantile { Quantile, nth_ceiling, nth_floor }
 import ./search { first_where }
 import ./sharing { ad_weight }
-
-// The median is within `at_least` and `at_most` whatever each job really pays. It's undetermined if
-// there's no `estimate`.
-pub data Median { estimate: Pay?, at_least: Pay?, at_most: Pay? }
 
 // Half of the weight is at `from` or below, half is at `to` or above, and they're over 1% apart.
 spec fn is_even_gap(estimate: Estimate, from: Pay, to: Pay) -> Bool {
@@ -38,24 +35,20 @@ spec fn halves(estimate: Estimate, figure: Pay) -> Bool {
     <= 2 * estimate.surely_below(figure + 1)
 }
 
-pub fn median_of(estimate: Estimate) -> Median {
+pub fn median_of(estimate: Estimate) -> Quantile {
   spec ranges = estimate.ranges
 
   // A limit is missing, and the median undetermined, when half of the ads are open on that side.
   claim (result.at_most is none) == (2 * ranges.count(range => range.high is none) >= ranges.size)
   claim (result.at_least is none) == (2 * ranges.count(range => range.low is none) >= ranges.size)
 
-  // Each limit is one that more than half of the ads state, and an estimate is within both.
+  // Each limit is one that more than half of the ads state.
   claim if result.at_least is some(figure) {
     2 * ranges.count(range => range.low is some(low) and low >= figure) > ranges.size
   }
 
   claim if result.at_most is some(figure) {
     2 * ranges.count(range => range.high is some(high) and high <= figure) > ranges.size
-  }
-
-  claim if result.estimate is some(figure) {
-    result.at_least is some(low) and result.at_most is some(high) and low <= figure <= high
   }
 
   // The limits are as tight as the ads allow.
@@ -111,10 +104,12 @@ pub fn median_of(estimate: Estimate) -> Median {
     }
   }
 
-  at_least = majority_floor(estimate.ranges)
-  at_most = majority_ceiling(estimate.ranges)
-  (some(low), some(high)) = (at_least, at_most)
-    else return Median { estimate: none, at_least, at_most }
+  // With an even number of ads, any pay between the middle two is a median. So its floor is the
+  // lower one's and its ceiling the higher one's, where a quartile takes both from the lower.
+  ad_count = estimate.ranges.size
+  at_least = nth_floor(estimate.ranges, (ad_count + 1) / 2)
+  at_most = nth_ceiling(estimate.ranges, ad_count / 2 + 1)
+  (some(low), some(high)) = (at_least, at_most) else return Quantile.undetermined(at_least, at_most)
 
   prove every from: Pay, to: Pay {
     if 100 * to > 101 * from
@@ -134,40 +129,8 @@ pub fn median_of(estimate: Estimate) -> Median {
   prove any range in ranges { range.high is some(ceiling) and ceiling >= high }
   halfway = halfway_point(estimate, low, high)
   is_nearly_even = splits_nearly_evenly(estimate, low, high)
-  Median { estimate: if is_nearly_even { none } else { halfway }, at_least, at_most }
-}
-
-// Returns the figure that a role is ordered by. A median with no limits at all comes below any.
-pub fn Median.rank(self) -> Int {
-  claim if @estimate is some(figure) { result == figure }
-
-  if @estimate is some(figure) { return figure }
-  if @at_least is some(low) and @at_most is some(high) { return (low + high) / 2 }
-  @at_least else @at_most else 0
-}
-
-// Returns the highest pay that more than half of the ads promise.
-fn majority_floor(ranges: [Range]) -> Pay? {
-  claim (result is none) == (2 * ranges.count(range => range.low is none) >= ranges.size)
-
-  if not most_pay_at_least(ranges, 1) { return none }
-  first_where(1, max_pay, figure => not most_pay_at_least(ranges, figure + 1))
-}
-
-// Returns the lowest pay that more than half of the ads can't exceed.
-fn majority_ceiling(ranges: [Range]) -> Pay? {
-  claim (result is none) == (2 * ranges.count(range => range.high is none) >= ranges.size)
-
-  if not most_pay_at_most(ranges, max_pay) { return none }
-  first_where(1, max_pay, figure => most_pay_at_most(ranges, figure))
-}
-
-fn most_pay_at_least(ranges: [Range], figure: Int) -> Bool {
-  2 * ranges.count(range => range.low is some(low) and low >= figure) > ranges.size
-}
-
-fn most_pay_at_most(ranges: [Range], figure: Int) -> Bool {
-  2 * ranges.count(range => range.high is some(high) and high <= figure) > ranges.size
+  if halfway is some(figure) and not is_nearly_even { return Quantile.estimated(figure, low, high) }
+  Quantile.undetermined(low, high)
 }
 
 // Compares the pay that has 49% of the weight below it with the pay that has 51%. Searching only

@@ -1,33 +1,31 @@
 import ./helpers { Quotes, at_least, at_most, between, exactly, ranges_of }
+import ./pay { Range, max_pay }
 
-fn median_for(ranges: List<Range>) -> Median { median_of(Estimate(ranges)) }
+fn median_for(ranges: List<Range>) -> Quantile { median_of(Estimate(ranges)) }
 
 test "exact salaries have the ordinary median" {
   expect median_for([exactly(90_000), exactly(41_234), exactly(10_000)])
-    == Median { estimate: 41_234, at_least: 41_234, at_most: 41_234 }
+    == Quantile.estimated(41_234, 41_234, 41_234)
   expect median_for([exactly(50_000), exactly(50_200)]).estimate == 50_100
 }
 
 test "one range has its median near its middle" {
   median = median_for([between(80_000, 120_000)])
-  expect median is Median { estimate: some(97_000..=99_000), .. }
+  expect median is Quantile { estimate: some(97_000..=99_000), .. }
   expect (median.at_least, median.at_most) == (80_000, 120_000)
 }
 
 test "the median is undetermined once half of the ads are open on one side" {
   closed = between(60_000, 70_000)
   expect median_for([closed, closed, at_least(50_000)]).estimate is not none
-  expect median_for([closed, at_least(50_000)])
-    == Median { estimate: none, at_least: 50_000, at_most: none }
-  expect median_for([closed, at_most(90_000)])
-    == Median { estimate: none, at_least: none, at_most: 90_000 }
-  expect median_for([at_least(50_000), at_most(90_000)])
-    == Median { estimate: none, at_least: none, at_most: none }
+  expect median_for([closed, at_least(50_000)]) == Quantile.undetermined(50_000, none)
+  expect median_for([closed, at_most(90_000)]) == Quantile.undetermined(none, 90_000)
+  expect median_for([at_least(50_000), at_most(90_000)]) == Quantile.undetermined(none, none)
 }
 
 test "the median is undetermined if the ads split evenly across a gap" {
   expect median_for([between(50_000, 60_000), between(100_000, 120_000)])
-    == Median { estimate: none, at_least: 50_000, at_most: 120_000 }
+    == Quantile.undetermined(50_000, 120_000)
   expect median_for([between(80_000, 100_000), between(100_000, 120_000)]).estimate
     is some(99_990..=100_010)
 }
@@ -108,12 +106,4 @@ test "an estimated median has no more than half of the weight on either side" (q
   figure = median_of(estimate).estimate else return
   expect 2 * estimate.weight_below(figure).most <= estimate.total_weight()
   expect 2 * estimate.weight_below(figure + 1).least >= estimate.total_weight()
-}
-
-test "an undetermined median is ranked by its limits" {
-  expect Median { estimate: 12, at_least: 10, at_most: 20 }.rank() == 12
-  expect Median { estimate: none, at_least: 10, at_most: 20 }.rank() == 15
-  expect Median { estimate: none, at_least: 10, at_most: none }.rank() == 10
-  expect Median { estimate: none, at_least: none, at_most: 20 }.rank() == 20
-  expect Median { estimate: none, at_least: none, at_most: none }.rank() == 0
 }

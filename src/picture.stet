@@ -242,7 +242,7 @@ fn short_name(row: Row) -> Text { unicode.truncate(row.name, max_name_columns) }
 fn ad_count_text(row: Row) -> Text { row.ad_count().with_noun("ad", "ads") }
 
 fn median_label(row: Row) -> Text {
-  label = "median {wording.median_text(row.median)}"
+  label = "median {wording.quantile_text(row.median)}"
   if row.median.at_least == row.median.at_most { return label }
   "{label} ({wording.limits_text(row.median)})"
 }

@@ -168,7 +168,7 @@ test "each row shows its own role's name, ads, median and standing" (roles: Role
     row = compared.rows[at]
     role = row.name.trim_prefix("role ").to_int() else panic("the roles are numbered")
     expect drawn.source.contains(">{row.name}</tspan> · {roles[role].size} ad")
-    expect drawn.source.contains(">median {wording.median_text(row.median)}")
+    expect drawn.source.contains(">median {wording.quantile_text(row.median)}")
     expect standing_beside(svg, drawn) == wording.standing_text(row.estimate, offer)
   }
 }
@@ -455,7 +455,7 @@ test "each quartile in the table has a line at its pay, up to the ridge" (roles:
     expect table_lines[at + 1].words()
       .list()
       .join(" ")
-      .ends_with(" {wording.quartile_text(found.lower)} {wording.quartile_text(found.upper)}")
+      .ends_with(" {wording.quantile_text(found.lower)} {wording.quantile_text(found.upper)}")
 
     figures = [found.lower, found.upper].filter_map(quartile => quartile.estimate)
     places = drawn.quartile_places()

@@ -1,15 +1,12 @@
 // A role's quartiles: what its ads fix for certain, and the estimate between those limits.
 import ./estimate { Estimate, weight_below_rises, weight_follows_ads, weight_is_definite }
-import ./median { Median, median_of }
-import ./pay { Pay, Range, max_pay }
+import ./median { median_of }
+import ./pay { Pay }
+import ./quantile { Quantile, nth_ceiling, nth_floor }
 import ./search { first_where }
 import ./sharing { ad_weight }
 
-// A quartile is within `at_least` and `at_most` whatever each job really pays. If it lacks either,
-// it's undetermined, and has no `estimate`.
-pub data Quartile { estimate: Pay?, at_least: Pay?, at_most: Pay? }
-
-pub data Quartiles { lower: Quartile, upper: Quartile }
+pub data Quartiles { lower: Quantile, upper: Quantile }
 
 type Quarters = Int where 1 <= it <= 3
 
@@ -37,7 +34,7 @@ pub fn quartiles_of(estimate: Estimate) -> Quartiles {
   Quartiles { lower: quartile_at(estimate, 1), upper: quartile_at(estimate, 3) }
 }
 
-fn quartile_at(estimate: Estimate, quarters: Quarters) -> Quartile {
+fn quartile_at(estimate: Estimate, quarters: Quarters) -> Quantile {
   spec ranges = estimate.ranges
   claim if result.estimate is some(figure) { cuts(estimate, quarters, figure) }
 
@@ -57,11 +54,7 @@ fn quartile_at(estimate: Estimate, quarters: Quarters) -> Quartile {
     none => 4 * ranges.count(range => range.high is not none) < needed
   }
 
-  // An estimate has both limits and is within them, and none is withheld if the ads give both.
-  claim if result.estimate is some(figure) {
-    result.at_least is some(low) and result.at_most is some(high) and low <= figure <= high
-  }
-
+  // No estimate is withheld if the ads give both limits.
   claim if result.at_least is not none and result.at_most is not none {
     result.estimate is not none
   }
@@ -71,16 +64,18 @@ fn quartile_at(estimate: Estimate, quarters: Quarters) -> Quartile {
     any range in ranges { (range.high else 0) >= figure }
   }
 
-  at_least = floor_at(estimate.ranges, quarters)
-  at_most = ceiling_at(estimate.ranges, quarters)
-  (some(low), some(high)) = (at_least, at_most)
-    else return Quartile { estimate: none, at_least, at_most }
+  // A quartile is the lowest pay that reaches its part, so even at an even split, both limits are
+  // at the first ad that does.
+  n = (quarters * estimate.ranges.size).ceil_div(4)
+  at_least = nth_floor(estimate.ranges, n)
+  at_most = nth_ceiling(estimate.ranges, n)
+  (some(low), some(high)) = (at_least, at_most) else return Quantile.undetermined(at_least, at_most)
 
   proof weight_follows_ads(estimate, low)
   proof weight_follows_ads(estimate, high + 1)
   prove any range in ranges { range.low is some(floor) and floor <= low }
   prove any range in ranges { range.high is some(ceiling) and ceiling >= high }
-  Quartile { estimate: pay_reaching(estimate, quarters, low, high), at_least, at_most }
+  Quantile.estimated(pay_reaching(estimate, quarters, low, high), low, high)
 }
 
 // Returns the lowest pay with this many quarters of the weight at or below it.
@@ -97,30 +92,8 @@ fn pay_reaching(estimate: Estimate, quarters: Quarters, low: Pay, high: Pay) -> 
   figure
 }
 
-// Returns the quartile if every job pays the least that its ad allows.
-fn floor_at(ranges: [Range], quarters: Quarters) -> Pay? {
-  if may_reach(ranges, quarters, 0) { return none }
-  first_where(1, max_pay, figure => may_reach(ranges, quarters, figure))
-}
-
-// Returns the quartile if every job pays the most that its ad allows.
-fn ceiling_at(ranges: [Range], quarters: Quarters) -> Pay? {
-  if not must_reach(ranges, quarters, max_pay) { return none }
-  first_where(1, max_pay, figure => must_reach(ranges, quarters, figure))
-}
-
-// Whether this many quarters of the jobs may pay `figure` or less.
-fn may_reach(ranges: [Range], quarters: Quarters, figure: Int) -> Bool {
-  4 * ranges.count(range => (range.low else 0) <= figure) >= quarters * ranges.size
-}
-
-// Whether this many quarters of the jobs surely pay `figure` or less.
-fn must_reach(ranges: [Range], quarters: Quarters, figure: Int) -> Bool {
-  4 * ranges.count(range => range.high is some(high) and high <= figure) >= quarters * ranges.size
-}
-
 // The lower quartile is never above the upper, and an estimated median is never outside them.
-pub proof fn are_in_order(estimate: Estimate, found: Quartiles, median: Median) {
+pub proof fn are_in_order(estimate: Estimate, found: Quartiles, median: Quantile) {
   require found == quartiles_of(estimate), median == median_of(estimate)
 
   spec lower = found.lower.estimate

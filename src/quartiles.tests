@@ -1,4 +1,5 @@
 import ./helpers { Quotes, at_least, at_most, between, exactly, ranges_of }
+import ./pay { Range, max_pay }
 
 fn figures_for(ranges: List<Range>) -> (Pay?, Pay?) {
   Quartiles { lower, upper } = quartiles_of(Estimate(ranges))
@@ -13,7 +14,7 @@ test "exact salaries have the lowest ones that reach a quarter and three quarter
   expect figures_for([exactly(39_560)]) == (39_560, 39_560)
 }
 
-test "a quartile that falls in a tail is undetermined" {
+test "a quartile that the ads leave open on a side is undetermined" {
   expect figures_for([each(at_least(70_000), at_most(70_000), at_least(max_pay))]) == (none, none)
 
   middle: List<Range> = [exactly(50_000), exactly(60_000)]
@@ -21,15 +22,14 @@ test "a quartile that falls in a tail is undetermined" {
   expect figures_for(middle + [at_most(40_000)]) == (none, 60_000)
 }
 
-test "a tail of exactly a quarter holds the lower quartile, but not the upper" {
+test "exactly a quarter of open ads leaves the lower quartile undetermined, but not the upper" {
   ranges: List<Range> = [at_most(40_000), exactly(50_000), exactly(60_000), at_least(70_000)]
   expect figures_for(ranges) == (none, 60_000)
 }
 
 test "open ads leave a quartile undetermined, however far they follow the others" {
   ranges = List.filled(3, at_least(50_000)) + [between(50_000, each(60_000, 200_000))]
-  expect quartiles_of(Estimate(ranges)).upper
-    == Quartile { estimate: none, at_least: 50_000, at_most: none }
+  expect quartiles_of(Estimate(ranges)).upper == Quantile.undetermined(50_000, none)
 }
 
 test "the limits are the quartiles of the floors and of the ceilings" (quotes: Quotes) {

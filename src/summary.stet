@@ -39,14 +39,14 @@ fn cells(row: Row, offer: Pay?, with_quartiles: Bool) -> List<Text> {
   var line: List<Text> = [
     row.name,
     row.ad_count().with_commas(),
-    wording.median_text(row.median),
+    wording.quantile_text(row.median),
     wording.limits_text(row.median),
   ]
 
   if with_quartiles {
     found = quartiles_of(row.estimate)
-    line.push(wording.quartile_text(found.lower))
-    line.push(wording.quartile_text(found.upper))
+    line.push(wording.quantile_text(found.lower))
+    line.push(wording.quantile_text(found.upper))
   }
 
   if offer is some(figure) {

@@ -1,31 +1,21 @@
 // The phrases that the table and the picture share.
 import ./comparison { Comparison }
 import ./estimate { Bounds, Estimate }
-import ./median { Median }
 import ./pay { Pay }
-import ./quartiles { Quartile }
+import ./quantile { Quantile }
 
-pub fn median_text(median: Median) -> Text {
-  estimate_text(median.estimate, median.at_least, median.at_most)
-}
+pub fn quantile_text(quantile: Quantile) -> Text {
+  Quantile { estimate: some(figure), at_least: some(low), at_most: some(high) } =
+    quantile else return "undetermined"
+  if low == high { return figure.with_commas() }
 
-pub fn quartile_text(quartile: Quartile) -> Text {
-  estimate_text(quartile.estimate, quartile.at_least, quartile.at_most)
-}
-
-fn estimate_text(estimate: Pay?, at_least: Pay?, at_most: Pay?) -> Text {
-  figure = estimate else return "undetermined"
-  if at_least == figure and at_most == figure { return figure.with_commas() }
-  "about {shown_figure(figure, at_least, at_most).with_commas()}"
-}
-
-// Three digits are all that an estimate is good for, unless they'd put it outside its limits.
-fn shown_figure(figure: Pay, at_least: Pay?, at_most: Pay?) -> Int {
+  // Three digits are all that an estimate is good for, unless they'd put it outside its limits.
   rounded = to_three_digits(figure)
-  if (at_least else rounded) <= rounded <= (at_most else rounded) { rounded } else { figure }
+  shown = if low <= rounded <= high { rounded } else { figure }
+  "about {shown.with_commas()}"
 }
 
-pub fn limits_text(median: Median) -> Text { range_text(median.at_least, median.at_most) }
+pub fn limits_text(quantile: Quantile) -> Text { range_text(quantile.at_least, quantile.at_most) }
 
 pub fn range_text(at_least: Pay?, at_most: Pay?) -> Text {
   match (at_least, at_most) {
@@ -87,26 +77,17 @@ fn left_out_text(comparison: Comparison) -> Text {
 }
 
 test "an estimate is rounded, but never to a figure that the ads rule out" {
-  expect median_text(Median { estimate: 97_951, at_least: 1, at_most: 99_000 }) == "about 98,000"
-  expect median_text(Median { estimate: 97_951, at_least: 1, at_most: 97_990 }) == "about 97,951"
-  expect median_text(Median { estimate: 97_949, at_least: 97_910, at_most: 99_000 })
-    == "about 97,949"
-  expect median_text(Median { estimate: 97_951, at_least: 97_951, at_most: 97_951 }) == "97,951"
+  expect quantile_text(Quantile.estimated(97_951, 1, 99_000)) == "about 98,000"
+  expect quantile_text(Quantile.estimated(97_951, 1, 97_990)) == "about 97,951"
+  expect quantile_text(Quantile.estimated(97_949, 97_910, 99_000)) == "about 97,949"
+  expect quantile_text(Quantile.estimated(97_951, 97_951, 97_951)) == "97,951"
 }
 
-test "a quartile that lacks a limit is rounded within the one that it has" {
-  expect quartile_text(Quartile { estimate: 97_951, at_least: 1, at_most: none }) == "about 98,000"
-  expect quartile_text(Quartile { estimate: 97_949, at_least: 97_949, at_most: none })
-    == "about 97,949"
-  expect quartile_text(Quartile { estimate: 97_951, at_least: none, at_most: 97_951 })
-    == "about 97,951"
+test "a quantile is called undetermined exactly when it has no estimate" (quantile: Quantile) {
+  expect (quantile_text(quantile) == "undetermined") == (quantile.estimate is none)
 }
 
-test "a median is called undetermined exactly when it has no estimate" (median: Median) {
-  expect (median_text(median) == "undetermined") == (median.estimate is none)
-}
-
-expect limits_text(Median { estimate: none, at_least: none, at_most: 9000 }) == "at most 9,000"
+expect limits_text(Quantile.undetermined(none, 9000)) == "at most 9,000"
 
 test "a range of percentages is rounded outward" {
   estimate = Estimate([
