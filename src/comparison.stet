@@ -5,9 +5,15 @@ import ./estimate { Estimate }
 import ./median { median_of }
 import ./pay { Pay, Schedule }
 import ./quantile { Quantile }
+import ./quartiles { Quartiles, quartiles_of }
 import ./roles { Role, distinct_ads, is_same_name, ranges_for }
 
-pub data Row { name: Text, estimate: Estimate, median: Quantile }
+pub data Row {
+  name: Text,
+  estimate: Estimate,
+  median: Quantile,
+  quartiles: Quartiles?,  // Every row has these if they were asked for, and otherwise none does.
+}
 
 pub data Comparison {
   rows: List<Row>,
@@ -19,7 +25,12 @@ pub data Comparison {
   schedule: Schedule,
 }
 
-pub fn compare(listing: Listing, schedule: Schedule, offer: Pay?) -> Comparison {
+pub fn compare(
+  listing: Listing,
+  schedule: Schedule,
+  offer: Pay?,
+  with_quartiles: Bool,
+) -> Comparison {
   claim every at in 1..result.rows.size {
     result.rows[at - 1].median.rank() >= result.rows[at].median.rank()
   }
@@ -37,8 +48,12 @@ pub fn compare(listing: Listing, schedule: Schedule, offer: Pay?) -> Comparison 
   claim every row in result.rows { row.estimate.ranges == ranges_for(counted, row.name) }
   claim result.rows.sum(row => row.estimate.ranges.size) + result.repostings == listing.ads.size
 
-  // A row's median is that of its own ads, and the offer is passed on as it came.
+  // A row's median and quartiles are those of its own ads, and the offer is passed on as it came.
   claim every row in result.rows { row.median == median_of(row.estimate) }
+  claim every row in result.rows {
+    if with_quartiles { row.quartiles == quartiles_of(row.estimate) } else { row.quartiles is none }
+  }
+
   claim result.offer == offer
 
   // The ads that were left out are counted as they were read.
@@ -47,7 +62,7 @@ pub fn compare(listing: Listing, schedule: Schedule, offer: Pay?) -> Comparison 
 
   distinct = roles.without_repostings(listing.ads)
   groups = roles.group(distinct)
-  unsorted = groups.map(role => row_for(role))
+  unsorted = groups.map(role => row_for(role, with_quartiles))
   prove every at, role in groups {
     unsorted[at].name == role.name and unsorted[at].estimate.ranges == role.ranges
   }
@@ -67,12 +82,18 @@ pub fn compare(listing: Listing, schedule: Schedule, offer: Pay?) -> Comparison 
   }
 }
 
-fn row_for(role: Role) -> Row {
+fn row_for(role: Role, with_quartiles: Bool) -> Row {
   claim result.name == role.name and result.estimate.ranges == role.ranges
   claim result.median == median_of(result.estimate)
+  claim if with_quartiles {
+    result.quartiles == quartiles_of(result.estimate)
+  } else {
+    result.quartiles is none
+  }
 
   estimate = Estimate(role.ranges)
-  Row { name: role.name, median: median_of(estimate), estimate }
+  quartiles: Quartiles? = if with_quartiles { quartiles_of(estimate) } else { none }
+  Row { name: role.name, median: median_of(estimate), quartiles, estimate }
 }
 
 // Roles that tie stay in the order of their first ads.
@@ -84,3 +105,5 @@ fn highest_first(rows: [Row]) -> List<Row> {
 }
 
 pub fn Row.ad_count(self) -> Int { @estimate.ranges.size }
+
+pub fn Comparison.has_quartiles(self) -> Bool { @rows.any(row => row.quartiles is not none) }

@@ -23,7 +23,11 @@ pub fn ranges_of(quotes: [Quote]) -> List<Range> {
 }
 
 // Compares roles that are called "role 0", "role 1" and so on.
-pub fn comparison_of(roles: [List<Range>], offer: Pay? = none) -> Comparison {
+pub fn comparison_of(
+  roles: [List<Range>],
+  offer: Pay? = none,
+  with_quartiles: Bool = false,
+) -> Comparison {
   var listing = Listing {}
   for number, ranges in roles {
     for range in ranges {
@@ -31,5 +35,5 @@ pub fn comparison_of(roles: [List<Range>], offer: Pay? = none) -> Comparison {
     }
   }
 
-  comparison.compare(listing, Schedule {}, offer)
+  comparison.compare(listing, Schedule {}, offer, with_quartiles)
 }

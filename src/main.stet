@@ -77,12 +77,12 @@ fn run(options: Options) {
   spec asked = pay.Schedule { hours: options.hours, weeks: options.weeks }
 
   // The ads and the offer are both converted by the schedule that the command line gives.
-  claim before comparison.compare(listing, schedule, _) {
+  claim before comparison.compare(listing, schedule, _, _) {
     schedule == asked
       and any ads.read(_, used, _) returned read { used == asked and read == listing }
   }
 
-  claim before comparison.compare(_, _, offer) {
+  claim before comparison.compare(_, _, offer, _) {
     if options.offer is some(text) { offer == asked.read_offer(text) } else { offer is none }
   }
 
@@ -110,12 +110,8 @@ fn run(options: Options) {
   output = if options.list {
     checklist.as_table(listing)
   } else {
-    compared = comparison.compare(listing, schedule, offer)
-    if options.table {
-      summary.as_table(compared, options.quartiles)
-    } else {
-      picture.as_svg(compared, options.title, options.quartiles)
-    }
+    compared = comparison.compare(listing, schedule, offer, options.quartiles)
+    if options.table { summary.as_table(compared) } else { picture.as_svg(compared, options.title) }
   }
 
   io.save_or_print(out, add => add(output)) catch e { fail Failure.write_failed("{e}") }

@@ -6,7 +6,7 @@ import ./comparison { Comparison, Row }
 import ./estimate { Estimate, Tail }
 import ./layout { Layout, column_width, height_at }
 import ./pay { Pay }
-import ./quartiles { Quartiles, quartiles_of }
+import ./quartiles { Quartiles }
 import ./spacing { Outline, columns }
 import ./wording
 
@@ -38,18 +38,18 @@ const mark_radius = 5.0
 // A longer name is cut short, and shown in full when the pointer is on its ridge.
 const max_name_columns = 44
 
-pub fn as_svg(comparison: Comparison, title: Str, with_quartiles: Bool = false) -> Text {
+pub fn as_svg(comparison: Comparison, title: Str) -> Text {
   plan = layout.lay_out(comparison)
   bottom = baseline_of(plan, comparison.rows.size - 1)
   gutter = gutter_width(comparison.rows)
   left = margin + label_width(comparison.rows) + gutter
   right = gutter + margin + if comparison.offer is none { 0.0 } else { standing_width }
   width = px(max(left + axis.width + right, margin + header_width(comparison, title) + margin))
-  key = key_lines(comparison.offer, with_quartiles)
+  key = key_lines(comparison)
   footer = footer_height + F64(key.size) * line_height
   height = px(header_height + bottom + footer)
   uprights = List.filled_by(comparison.rows.size, at => {
-    uprights_for(comparison.rows[at], plan.outlines[at], plan.axis, with_quartiles)
+    uprights_for(comparison.rows[at], plan.outlines[at], plan.axis)
   })
 
   rows = List.filled_by(comparison.rows.size, at => {
@@ -135,10 +135,9 @@ data Upright { kind: UprightKind, x: F64, height: F64 }
 type UprightKind = median | quartile
 
 // The median comes last, so that it's painted over a quartile at the same pay.
-fn uprights_for(row: Row, outline: Outline, pay_axis: Axis, with_quartiles: Bool) -> List<Upright> {
+fn uprights_for(row: Row, outline: Outline, pay_axis: Axis) -> List<Upright> {
   var figures = List<(UprightKind, Pay?)>()
-  if with_quartiles {
-    Quartiles { lower, upper } = quartiles_of(row.estimate)
+  if row.quartiles is some(Quartiles { lower, upper }) {
     figures.extend([(:quartile, lower.estimate), (:quartile, upper.estimate)])
   }
 
@@ -322,20 +321,20 @@ fn draw_offer(placed: Marks, rows: [Row], plan: Layout, gutter: F64) -> Html {
     """
 }
 
-fn key_lines(offer: Pay?, with_quartiles: Bool) -> List<Html> {
-  median_mark = if with_quartiles { "A dark upright line" } else { "An upright line" }
+fn key_lines(comparison: Comparison) -> List<Html> {
+  median_mark = if comparison.has_quartiles() { "A dark upright line" } else { "An upright line" }
   var lines: List<Html> = [
     "Equal areas are equal parts of a role's ads, on a logarithmic scale. {median_mark} is an estimated median, and brackets give the medians that the ads allow.",
     "A median's line is heavily dotted if it would be hidden. An arrow holds the part that open-ended ads leave beyond a figure, with nothing to say how far.",
   ]
 
-  if with_quartiles {
+  if comparison.has_quartiles() {
     lines.push(
       "Lighter upright lines are the lower and upper quartiles, dotted if they would be hidden. One that the ads leave open on a side is undetermined, and has no line."
     )
   }
 
-  if offer is not none {
+  if comparison.offer is not none {
     lines.push(
       "Under each \"It beats\" figure, brackets give how much of the role the ads allow your offer to beat, whatever each job really pays."
     )

@@ -3,6 +3,7 @@ import ./helpers {
   Quotes, Step, at_least, at_most, between, comparison_of, exactly, figure_at, ranges_of,
 }
 import ./pay { Range }
+import ./quartiles { quartiles_of }
 import ./summary
 
 type Roles = List<Quotes> where 1 <= it.size <= 5
@@ -447,9 +448,9 @@ fn Drawn.quartile_places(self) -> List<F64> {
 }
 
 test "each quartile in the table has a line at its pay, up to the ridge" (roles: Roles) {
-  compared = comparison_of(roles.map(quotes => ranges_of(quotes)))
-  svg = as_svg(compared, "", with_quartiles: true)
-  table_lines = summary.as_table(compared, true).lines()
+  compared = comparison_of(roles.map(quotes => ranges_of(quotes)), with_quartiles: true)
+  svg = as_svg(compared, "")
+  table_lines = summary.as_table(compared).lines()
   for at, drawn in drawn_rows(svg) {
     found = quartiles_of(compared.rows[at].estimate)
     expect table_lines[at + 1].words()
@@ -475,7 +476,7 @@ test "each quartile in the table has a line at its pay, up to the ridge" (roles:
 
 test "a quartile has a line even where its ridge is flat, and none in a tail" {
   flat: List<Range> = [exactly(40_000), exactly(40_000), between(20_000, 200_000), exactly(400_000)]
-  svg = as_svg(comparison_of([flat, [at_least(30_000)]]), "", with_quartiles: true)
+  svg = as_svg(comparison_of([flat, [at_least(30_000)]], with_quartiles: true), "")
   [closed, open] = drawn_rows(svg) else panic("two rows")
   [_, upper] = closed.quartile_places() else panic("two quartiles")
   expect closed.top_at(upper) == closed.baseline
@@ -520,8 +521,9 @@ fn Drawn.lines(self, svg: Str) -> List<Line> {
 test "every median's and quartile's line is in view, or else is dotted over the ridges" (
   roles: Roles,
 ) {
-  compared = comparison_of(roles.map(quotes => ranges_of(quotes)))
-  svg = as_svg(compared, "", with_quartiles: each(false, true))
+  compared =
+    comparison_of(roles.map(quotes => ranges_of(quotes)), with_quartiles: each(false, true))
+  svg = as_svg(compared, "")
   rows = drawn_rows(svg)
   for at, row in rows {
     for line in row.lines(svg) {
@@ -553,7 +555,7 @@ test "an offer beside a median or a quartile leaves every line in view, or else 
 
   if figures.is_empty() { return }
   offer = figures[Int(choice) % figures.size] + nudge
-  svg = as_svg(comparison_of(ranges, offer), "", with_quartiles: true)
+  svg = as_svg(comparison_of(ranges, offer, with_quartiles: true), "")
   rows = drawn_rows(svg)
   (mark_x, mark_ys) = (attributes(svg, "<circle", "cx")[0], attributes(svg, "<circle", "cy"))
   for at, row in rows {
@@ -588,7 +590,7 @@ test "a median has a line even where its ridge is flat, which isn't dotted if it
 
 test "a quartile behind a taller ridge is dotted, and the others aren't" {
   wide: List<Range> = [exactly(50_000)] + List.filled(3, exactly(100_000))
-  svg = as_svg(comparison_of([wide, [exactly(50_000)]]), "", with_quartiles: true)
+  svg = as_svg(comparison_of([wide, [exactly(50_000)]], with_quartiles: true), "")
   [(x, foot, _)] = dotted_lines(svg, "quartile") else panic("one dotted line")
   expect Ruler(svg).puts(50_000.0, x) and foot == drawn_rows(svg)[0].baseline
 }
@@ -608,8 +610,8 @@ fn roles_with_a_covered_median() -> List<List<Range>> {
 }
 
 test "a median behind a taller ridge is dotted, and the one in front isn't" {
-  compared = comparison_of(roles_with_a_covered_median())
-  svg = as_svg(compared, "", with_quartiles: each(false, true))
+  compared = comparison_of(roles_with_a_covered_median(), with_quartiles: each(false, true))
+  svg = as_svg(compared, "")
   median = compared.rows[0].median.estimate else panic("the median has an estimate")
   [(x, foot, top)] = dotted_lines(svg, "median") else panic("one dotted median")
   expect Ruler(svg).puts(F64(median), x) and foot == drawn_rows(svg)[0].baseline
@@ -624,10 +626,10 @@ test "a median under the offer's marks is dotted over them, and one that's clear
 
 test "a dotted median is heavier than a dotted quartile, and the key explains it" {
   wide: List<Range> = [exactly(50_000)] + List.filled(3, exactly(70_000))
-  compared = comparison_of(roles_with_a_covered_median() + [wide, [exactly(50_000)]])
-  expect as_svg(compared, "").contains(">A median's line is heavily dotted if ")
+  roles = roles_with_a_covered_median() + [wide, [exactly(50_000)]]
+  expect as_svg(comparison_of(roles), "").contains(">A median's line is heavily dotted if ")
 
-  svg = as_svg(compared, "", with_quartiles: true)
+  svg = as_svg(comparison_of(roles, with_quartiles: true), "")
   median = text_between(svg, "class='median-behind'", "/>") else panic("a dotted median")
   quartile = text_between(svg, "class='quartile-behind'", "/>") else panic("a dotted quartile")
   expect median.contains("stroke-width='2.5'") and not median.contains("opacity")
@@ -635,17 +637,17 @@ test "a dotted median is heavier than a dotted quartile, and the key explains it
 }
 
 test "a quartile's line is lighter than the median's, and is painted between it and the ridge" {
-  svg = as_svg(comparison_of([[between(50_000, 90_000)]]), "", with_quartiles: true)
+  svg = as_svg(comparison_of([[between(50_000, 90_000)]], with_quartiles: true), "")
   between_them = text_between(svg, "<polygon", "<line class='median'") else ""
   expect between_them.count("stroke='#1f2733' stroke-opacity='0.5'") == 2
   expect svg.contains(".median \{ stroke: #1f2733; stroke-width: 1.5 }")
 }
 
 test "the key explains the quartiles only if they're drawn, and fits on the page" {
-  compared = comparison_of([[exactly(50_000)]], offer: each(none, 60_000))
-  expect not as_svg(compared, "").contains("quartile")
+  offer: Pay? = each(none, 60_000)
+  expect not as_svg(comparison_of([[exactly(50_000)]], offer), "").contains("quartile")
 
-  svg = as_svg(compared, "", with_quartiles: true)
+  svg = as_svg(comparison_of([[exactly(50_000)]], offer, with_quartiles: true), "")
   key = labels_in(svg.split_text("</g>").list().last() else "", 0.0, 0.0)
   expect key[0].text.contains("A dark upright line is an estimated median")
   expect key[2].text.starts_with("Lighter upright lines are the lower and upper quartiles")
@@ -665,7 +667,8 @@ fn plot_without_quartiles(svg: Str) -> Text {
 }
 
 test "the quartiles change nothing else in the plot" (roles: Roles, step: Step?) {
-  compared = comparison_of(roles.map(quotes => ranges_of(quotes)), step.map(at => figure_at(at)))
-  expect plot_without_quartiles(as_svg(compared, "", with_quartiles: true)).replace("\n", "")
-    == plot_without_quartiles(as_svg(compared, "")).replace("\n", "")
+  (ranges, offer) = (roles.map(quotes => ranges_of(quotes)), step.map(at => figure_at(at)))
+  marked = as_svg(comparison_of(ranges, offer, with_quartiles: true), "")
+  expect plot_without_quartiles(marked).replace("\n", "")
+    == plot_without_quartiles(as_svg(comparison_of(ranges, offer), "")).replace("\n", "")
 }

@@ -1,58 +1,49 @@
 // The comparison as a table of text.
 import printf
 import unicode
-import ./comparison { Comparison, Row }
-import ./pay { Pay }
-import ./quartiles { quartiles_of }
-import ./wording
+import ./comparison { Comparison }
+import ./wording { limits_text, quantile_text, standing_limits_text, standing_text }
 
-pub fn as_table(comparison: Comparison, with_quartiles: Bool) -> Text {
-  lines = [headings(comparison.offer, with_quartiles)]
-    + comparison.rows.map(row => cells(row, comparison.offer, with_quartiles))
+// `cells` has one for each role.
+data Column { heading: Text, align: unicode.Align, cells: List<Text> }
+
+fn Column.new(take heading: Text, align: unicode.Align, take cells: List<Text>) -> Column {
+  Column { heading, align, cells }
+}
+
+pub fn as_table(comparison: Comparison) -> Text {
+  columns = columns_for(comparison)
+  lines = [columns.map(column => column.heading)]
+    + List.filled_by(comparison.rows.size, at => columns.map(column => column.cells[at]))
   basis = printf.replace_control_chars(wording.basis_text(comparison))
-  "{unicode.format_table(lines, alignments(with_quartiles))}\n{basis}\n"
+  "{unicode.format_table(lines, columns.map(column => column.align))}\n{basis}\n"
 }
 
-// The last two are for the offer's columns, if there are any.
-fn alignments(with_quartiles: Bool) -> List<unicode.Align> {
-  var columns: List<unicode.Align> = [:left, :right, :right, :left]
-  if with_quartiles { columns.extend([:right, :right]) }
-  columns + [:right, :left]
-}
-
-fn headings(offer: Pay?, with_quartiles: Bool) -> List<Text> {
-  var line: List<Text> = ["Role", "Ads", "Median", "The ads allow a median of"]
-  if with_quartiles {
-    line.push("Lower quartile")
-    line.push("Upper quartile")
-  }
-
-  if offer is some(figure) {
-    line.push("{figure.with_commas()} beats")
-    line.push("The ads allow it to beat")
-  }
-
-  line
-}
-
-fn cells(row: Row, offer: Pay?, with_quartiles: Bool) -> List<Text> {
-  var line: List<Text> = [
-    row.name,
-    row.ad_count().with_commas(),
-    wording.quantile_text(row.median),
-    wording.limits_text(row.median),
+fn columns_for(comparison: Comparison) -> List<Column> {
+  rows = comparison.rows
+  var columns: List<Column> = [
+    Column("Role", :left, rows.map(row => row.name)),
+    Column("Ads", :right, rows.map(row => row.ad_count().with_commas())),
+    Column("Median", :right, rows.map(row => quantile_text(row.median))),
+    Column("The ads allow a median of", :left, rows.map(row => limits_text(row.median))),
   ]
 
-  if with_quartiles {
-    found = quartiles_of(row.estimate)
-    line.push(wording.quantile_text(found.lower))
-    line.push(wording.quantile_text(found.upper))
+  if comparison.has_quartiles() {
+    pairs = rows.filter_map(row => row.quartiles)
+    columns.append([
+      Column("Lower quartile", :right, pairs.map(pair => quantile_text(pair.lower))),
+      Column("Upper quartile", :right, pairs.map(pair => quantile_text(pair.upper))),
+    ])
   }
 
-  if offer is some(figure) {
-    line.push(wording.standing_text(row.estimate, figure))
-    line.push(wording.standing_limits_text(row.estimate, figure))
+  if comparison.offer is some(offer) {
+    standings = rows.map(row => standing_text(row.estimate, offer))
+    limits = rows.map(row => standing_limits_text(row.estimate, offer))
+    columns.append([
+      Column("{offer.with_commas()} beats", :right, standings),
+      Column("The ads allow it to beat", :left, limits),
+    ])
   }
 
-  line
+  columns
 }

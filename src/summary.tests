@@ -1,5 +1,5 @@
 import ./helpers { Quotes, comparison_of, ranges_of }
-import ./pay { Range }
+import ./pay { Pay, Range }
 
 type Roles = List<Quotes> where 1 <= it.size <= 4
 
@@ -9,9 +9,10 @@ fn cells_in(line: Str) -> List<Text> {
 }
 
 test "the quartiles add two columns, and change no other cell" (roles: Roles, offer: Pay?) {
-  compared = comparison_of(roles.map(quotes => ranges_of(quotes)), offer)
-  without = as_table(compared, false).lines().map(line => cells_in(line))
-  var lines = as_table(compared, true).lines().map(line => cells_in(line))
+  ranges = roles.map(quotes => ranges_of(quotes))
+  without = as_table(comparison_of(ranges, offer)).lines().map(line => cells_in(line))
+  var lines =
+    as_table(comparison_of(ranges, offer, with_quartiles: true)).lines().map(line => cells_in(line))
   for edit line in lines[..roles.size + 1] { line.remove_range(4, 6) }
   expect lines == without
 }
@@ -24,7 +25,7 @@ test "as they're shown, the quartiles are in order around the median" (quotes: Q
     high: range.high.map(high => start + high / 700),
   })
 
-  row = cells_in(as_table(comparison_of([ranges]), true).lines()[1])
+  row = cells_in(as_table(comparison_of([ranges], with_quartiles: true)).lines()[1])
   shown = [row[4], row[2], row[5]].filter(cell => cell != "undetermined").map(cell => {
     cell.trim_prefix("about ").replace(",", "").to_int() else panic("that's a figure")
   })
