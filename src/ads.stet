@@ -2,7 +2,7 @@
 import csv
 import unicode
 import ./currency { Currency }
-import ./pay { Pay, Period, Range, Schedule }
+import ./pay { Pay, Range, Refusal, Schedule, WrittenAmount }
 import ./reading { Reading }
 import ./spelling
 
@@ -26,7 +26,7 @@ pub type Problem =
   | missing_column(Text)
   | headings_again
   | no_role
-  | refused(pay.Refusal)
+  | refused(Refusal)
   | not_a_period(Text)
   | min_above_max
   | mixed_currencies(Currency, Currency)
@@ -141,8 +141,13 @@ fn Listing.add_row(edit self, row: Row, pay_heading: Text?, schedule: Schedule) 
 }
 
 fn Listing.add_split(edit self, row: Row, schedule: Schedule) {
-  low = read_limit(row, "min", schedule)
-  high = read_limit(row, "max", schedule)
+  (low, high) = (
+    read_limit(row, "min", schedule),
+    read_limit(row, "max", schedule),
+  ) catch Refusal(refusal) {
+    fail Problem.refused(refusal)
+  }
+
   if low is none and high is none {
     @without_pay += 1
     return
@@ -187,16 +192,14 @@ fn cell(row: Row, column: Str) -> Text { spelling.visible(as_written(row, column
 // An optional column that's missing is blank.
 fn as_written(row: Row, column: Str) -> Str { row.cells[row.headings.find(column) else return ""] }
 
-// Returns none for a blank, and for the 0 that job boards export in place of one.
+// A cell that sets no limit needs no period, so `per` isn't checked for it.
 fn read_limit(row: Row, column: Str, schedule: Schedule) -> Pay? {
   text = cell(row, column)
   if text.is_empty() { return none }
-  amount = pay.read_amount(text) else fail Problem.refused(:not_an_amount(text))
-  if amount == 0 { return none }
+  written = WrittenAmount(text)
+  if written.is_no_limit() { return none }
 
   per = cell(row, "per")
   period = pay.read_period(per) else fail Problem.not_a_period(per)
-  pay.refuse_if_ambiguous(text, period) catch e { fail Problem.refused(:ambiguous(e)) }
-  yearly = schedule.yearly(amount, period) else fail Problem.refused(:out_of_range(text))
-  yearly
+  schedule.yearly_limit(written, period)
 }

@@ -7,8 +7,8 @@ pub const max_pay = 1_000_000_000_000
 pub type Pay = Int where 1 <= it <= max_pay
 
 // A figure as it's quoted, for any period.
-pub type Amount = Figure where 0 <= it <= 1_000_000_000_000
-pub type Figure = Decimal(4)
+pub type Amount = TenThousandths where 0 <= it <= 1_000_000_000_000
+pub type TenThousandths = Decimal(4)
 
 pub type Hundredths = Decimal(2)
 pub type Hours = Hundredths where 0 < it <= 168, "must be above 0 and at most 168"
@@ -53,7 +53,7 @@ pub fn read_amount(text: Str) -> Amount? {
   if fraction is some(digits) and not is_digits(digits) { return none }
 
   exponent = if written.ends_with("k") { "e3" } else { "" }
-  Amount.of(try Figure.read("{number.replace(",", "")}{exponent}"))
+  Amount.of(try TenThousandths.read("{number.replace(",", "")}{exponent}"))
 }
 
 fn is_digits(text: Str) -> Bool {
@@ -88,7 +88,7 @@ pub fn Refusal.message(self) -> Text {
 }
 
 // Hourly rates such as 15.125 really do have three decimals, so they're let through.
-pub fn refuse_if_ambiguous(text: Str, period: Period) {
+fn refuse_if_ambiguous(text: Str, period: Period) {
   amount = text.trim()
   (whole, some(fraction)) = amount.cut('.') else return
   may_mark_thousands = is_digits(whole)
@@ -128,6 +128,25 @@ pub fn Schedule.yearly(self, amount: Amount, period: Period) -> Pay? {
   claim if 1 <= rounded <= max_pay { result == rounded } else { result is none }
 
   Pay.of(try amount.units.mul_div(@times_paid(period), 10_000 * 10_000, :half_up))
+}
+
+// One of an ad's amounts. Its text is kept, since the period decides whether that's ambiguous.
+pub data WrittenAmount { text: Text, amount: Amount }
+
+pub fn WrittenAmount.new(text: Str) -> WrittenAmount {
+  amount = read_amount(text) else fail Refusal.not_an_amount(text)
+  WrittenAmount { text, amount }
+}
+
+// Job boards export 0 in place of a blank.
+pub fn WrittenAmount.is_no_limit(self) -> Bool { @amount == 0 }
+
+// Returns the yearly limit that an ad's amount sets, if it sets one.
+pub fn Schedule.yearly_limit(self, written: WrittenAmount, period: Period) -> Pay? {
+  if written.is_no_limit() { return none }
+  refuse_if_ambiguous(written.text, period) catch e { fail Refusal.ambiguous(e) }
+  yearly = @yearly(written.amount, period) else fail Refusal.out_of_range(written.text)
+  yearly
 }
 
 // Reads an offer such as 95k or 48/hour as yearly pay.

@@ -1,7 +1,7 @@
 // Decides what an ad's worded pay means as yearly limits, or why it's left unread.
 import unicode
 import ./currency { Currency }
-import ./pay { Amount, Pay, Period, Range, Schedule }
+import ./pay { Pay, Period, Range, Refusal, Schedule, WrittenAmount }
 import ./phrase { Phrase }
 
 // A lower figure with no period is likely to be for a shorter one than a year.
@@ -17,7 +17,7 @@ pub type Reading = paid(range: Range, currency: Currency) | no_pay | unread(Reas
 
 pub type Reason =
   | misfit(phrase.Misfit)
-  | refused(pay.Refusal)
+  | refused(Refusal)
   | reversed
   | no_period
   | implausible(Pay)
@@ -70,7 +70,14 @@ pub fn read(text: Str, per: Str, currency_cell: Str, schedule: Schedule) -> Read
 
   if not text.chars.any(char => unicode.is_digit(char)) { return :no_pay }
   parts = phrase.read(text) catch misfit { return :unread(:misfit(misfit)) }
-  limits = range_of(parts, per, schedule) catch Reason(reason) { return :unread(reason) }
+  limits = range_of(parts, per, schedule) catch e {
+    match e {
+      Reason(reason) => return :unread(reason)
+      Refusal(refusal) => return :unread(:refused(refusal))
+      NotAPeriod(mistake) => fail mistake
+    }
+  }
+
   range = limits else return :no_pay
   common = one_currency(parts.currencies + [currency_cell]) catch reason { return :unread(reason) }
   :paid(range, common)
@@ -90,13 +97,13 @@ fn one_currency(spellings: [Text]) -> Currency {
 // Returns none if the figures leave no limit.
 fn range_of(parts: Phrase, per: Str, schedule: Schedule) -> Range? {
   last_text = parts.second else parts.first
-  (first, last) = (read_figure(with_shared_k(parts.first, last_text)), read_figure(last_text))
-  if first.amount == 0 and last.amount == 0 { return none }
-  if first.amount > last.amount and last.amount != 0 { fail Reason.reversed }
+  (first, last) = (WrittenAmount(with_shared_k(parts.first, last_text)), WrittenAmount(last_text))
+  if first.is_no_limit() and last.is_no_limit() { return none }
+  if first.amount > last.amount and not last.is_no_limit() { fail Reason.reversed }
 
   stated = parts.period else read_per(per)
   period = stated else :year
-  (from, to) = (first.yearly(period, schedule), last.yearly(period, schedule))
+  (from, to) = (schedule.yearly_limit(first, period), schedule.yearly_limit(last, period))
   low = if parts.form == :ceiling { none } else { from }
   high = if parts.form == :floor { none } else { to }
   if low is none and high is none { return none }
@@ -122,19 +129,4 @@ fn read_per(per: Str) -> Period? {
 fn with_shared_k(first: Str, last: Str) -> Text {
   if first.ends_with("k") or not last.ends_with("k") { return first }
   if pay.read_amount(first) is some(amount) and amount < 1000 { "{first}k" } else { first }
-}
-
-data Figure { text: Text, amount: Amount }
-
-fn read_figure(text: Str) -> Figure {
-  amount = pay.read_amount(text) else fail Reason.refused(:not_an_amount(text))
-  Figure { text, amount }
-}
-
-// Returns none for 0, which is no limit.
-fn Figure.yearly(self, period: Period, schedule: Schedule) -> Pay? {
-  if @amount == 0 { return none }
-  pay.refuse_if_ambiguous(@text, period) catch e { fail Reason.refused(:ambiguous(e)) }
-  yearly = schedule.yearly(@amount, period) else fail Reason.refused(:out_of_range(@text))
-  yearly
 }
