@@ -3,22 +3,42 @@ import csv
 import unicode
 import ./currency { Currency }
 import ./pay { Pay, Range, Refusal, Schedule, WrittenAmount }
-import ./reading { Reading }
+import ./reading { Reading, Reason }
 import ./spelling
 
 pub data Ad { role: Text, employer: Text, location: Text, range: Range }
 
 pub data Listing {
-  ads: List<Ad> = [],
-  without_pay: Int = 0,  // How many rows gave no figure, and so aren't in `ads`.
+  entries: List<Entry> = [],  // One for each row that isn't blank, in the file's order.
   currency: Currency = :unstated,
-  is_worded: Bool = false,    // Whether pay came from a column of text.
-  entries: List<Entry> = [],  // If so, every row in order. The paid ones are those in `ads`.
+  is_worded: Bool = false,  // Only worded pay can be unread, so only then is that count reported.
 }
 
-pub data Entry { line: Int, text: Text, reading: Reading }
+// `text` is the row's worded pay, and is blank if its pay is in `min` and `max`.
+pub data Entry { line: Int, text: Text, outcome: Outcome }
 
-pub fn Listing.unread_count(self) -> Int { @entries.count(entry => entry.reading is :unread(_)) }
+pub type Outcome = paid(Ad) | no_pay | unread(Reason)
+
+pub fn Listing.paid_count(self) -> Int { @entries.count(entry => entry.outcome is :paid(_)) }
+
+pub fn Listing.no_pay_count(self) -> Int { @entries.count(entry => entry.outcome is :no_pay) }
+
+pub fn Listing.unread_count(self) -> Int { @entries.count(entry => entry.outcome is :unread(_)) }
+
+// The ads that have pay, in order.
+pub spec fn ads_in(entries: [Entry]) -> [Ad] {
+  claim result.size == entries.count(entry => entry.outcome is :paid(_))
+
+  // Each entry is an ad that's used, or is counted as having no pay or unread pay.
+  claim result.size
+      + entries.count(entry => entry.outcome is :no_pay)
+      + entries.count(entry => entry.outcome is :unread(_))
+    == entries.size
+
+  last = entries.last() else return []
+  earlier = ads_in(entries[..entries.size - 1])
+  if last.outcome is :paid(ad) { earlier + [ad] } else { earlier }
+}
 
 pub data Invalid { line: Int, problem: Problem }
 
@@ -53,20 +73,10 @@ const optional_columns: List<Text> = ["per", "location", "currency"]
 
 data Row { line: Int, headings: [Text], cells: [Text] }
 
-// Each entry is an ad that's used, or is counted as having no pay or unread pay.
-spec fn is_accounted_for(listing: Listing) -> Bool {
-  listing.ads.size == listing.entries.count(entry => entry.reading is :paid(_, _))
-    and listing.without_pay == listing.entries.count(entry => entry.reading is :no_pay)
-    and listing.ads.size
-        + listing.without_pay
-        + listing.entries.count(entry => entry.reading is :unread(_))
-      == listing.entries.size
-}
-
 // With a `pay_column`, pay is read from its text in place of `min` and `max`.
 pub fn read(text: Str, schedule: Schedule, pay_column: Text? = none) -> Listing {
   claim if succeeds { result.is_worded == (pay_column is not none) }
-  claim if succeeds and result.is_worded { is_accounted_for(result) }
+  claim if succeeds and not result.is_worded { result.unread_count() == 0 }
 
   pay_heading = pay_column.map(name => as_heading(name))
   var reader = csv.reader(text, ',')
@@ -129,51 +139,41 @@ fn read_headings(edit reader: csv.Reader, required: List<Text>) -> List<Text> {
 
 fn Listing.add_row(edit self, row: Row, pay_heading: Text?, schedule: Schedule) {
   claim @is_worded == old @is_worded
-  claim if succeeds and pay_heading is not none and is_accounted_for(old self) {
-    is_accounted_for(self) and @entries.size == (old @entries).size + 1
-  }
+  claim if succeeds { @entries.size == (old @entries).size + 1 }
+  claim if succeeds and pay_heading is none { @unread_count() == (old self).unread_count() }
 
   if cell(row, "role").is_empty() { fail Problem.no_role }
-  match pay_heading {
-    some(heading) => @add_worded(row, cell(row, heading), schedule)
-    none => @add_split(row, schedule)
-  }
-}
-
-fn Listing.add_split(edit self, row: Row, schedule: Schedule) {
-  (low, high) = (
-    read_limit(row, "min", schedule),
-    read_limit(row, "max", schedule),
-  ) catch Refusal(refusal) {
-    fail Problem.refused(refusal)
+  text = pay_heading.map(heading => cell(row, heading))
+  meaning = match text {
+    some(words) => read_worded_pay(row, words, schedule)
+    none => read_split_pay(row, schedule) catch Refusal(refusal) { fail Problem.refused(refusal) }
   }
 
-  if low is none and high is none {
-    @without_pay += 1
-    return
-  }
-
-  if low is some(floor) and high is some(ceiling) and floor > ceiling { fail Problem.min_above_max }
-  @note_currency(currency.from_name(cell(row, "currency")))
-  @ads.push(ad_for(row, Range { low, high }))
-}
-
-fn Listing.add_worded(edit self, row: Row, text: Str, schedule: Schedule) {
-  per = cell(row, "per")
-  meaning = reading.read(text, per, cell(row, "currency"), schedule) catch reading.NotAPeriod(_) {
-    fail Problem.not_a_period(per)
-  }
-
-  match meaning {
+  outcome: Outcome = match meaning {
     :paid(range, own_currency) => {
       @note_currency(own_currency)
-      @ads.push(ad_for(row, range))
+      :paid(ad_for(row, range))
     }
-    :no_pay => @without_pay += 1
-    :unread(_) => {}
+    :no_pay => :no_pay
+    :unread(reason) => :unread(reason)
   }
 
-  @entries.push(Entry { line: row.line, text, reading: meaning })
+  @entries.push(Entry { line: row.line, text: text else "", outcome })
+}
+
+fn read_worded_pay(row: Row, text: Str, schedule: Schedule) -> Reading {
+  per = cell(row, "per")
+  reading.read(text, per, cell(row, "currency"), schedule) catch reading.NotAPeriod(_) {
+    fail Problem.not_a_period(per)
+  }
+}
+
+fn read_split_pay(row: Row, schedule: Schedule) -> Reading {
+  low = read_limit(row, "min", schedule)
+  high = read_limit(row, "max", schedule)
+  if low is none and high is none { return :no_pay }
+  if low is some(floor) and high is some(ceiling) and floor > ceiling { fail Problem.min_above_max }
+  :paid(Range { low, high }, currency.from_name(cell(row, "currency")))
 }
 
 fn ad_for(row: Row, range: Range) -> Ad {

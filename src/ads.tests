@@ -2,9 +2,13 @@ const header = "role,employer,min,max,per,currency\n"
 
 fn read_rows(rows: Str) -> Listing { read(header + rows, Schedule {}) }
 
+fn Listing.ads(self) -> List<Ad> {
+  @entries.filter_map(entry => if entry.outcome is :paid(ad) { ad } else { none })
+}
+
 test "ranges, floors, ceilings and exact figures become yearly ranges" {
   listing = read_rows("a,,80k,100k,year,\na,,40,,hour,\na,,,5000,month,\na,,9,9,year,\n")
-  expect listing.ads.map(ad => ad.range) == [
+  expect listing.ads().map(ad => ad.range) == [
     Range { low: 80_000, high: 100_000 },
     Range { low: 83_200, high: none },
     Range { low: none, high: 60_000 },
@@ -14,19 +18,19 @@ test "ranges, floors, ceilings and exact figures become yearly ranges" {
 
 test "a zero is no limit, and an ad with no limits is counted and left out" {
   listing = read_rows("a,,50k,0,year,\na,,0,0,year,\na,,,,,\n,,,,,\n")
-  expect listing.ads.map(ad => ad.range) == [Range { low: 50_000, high: none }]
-  expect listing.without_pay == 2
+  expect listing.ads().map(ad => ad.range) == [Range { low: 50_000, high: none }]
+  expect listing.no_pay_count() == 2
 }
 
 test "a blank currency is taken to match" {
   listing = read_rows("a,,1,2,year,\na,,1,2,year,eur\na,,1,2,year,\na,,1,2,year,EUR\n")
-  expect listing.ads.size == 4 and listing.currency == :named("EUR")
+  expect listing.ads().size == 4 and listing.currency == :named("EUR")
 }
 
 test "columns are found by name, and cells are tidied" {
   text = "\u{feff}Per, Max ,MIN,url,Location,Employer,Role\r\nyear,2,1,x, Oslo,\"A, B\",\"Line\n cook\"\r\n"
   range = Range { low: 1, high: 2 }
-  expect read(text, Schedule {}).ads
+  expect read(text, Schedule {}).ads()
     == [Ad { role: "Line cook", employer: "A, B", location: "Oslo", range }]
 }
 
@@ -61,7 +65,7 @@ test "damaged input is read or refused, and never panics" (position: u16, new_by
 
 test "columns that aren't used may share a name" {
   listing = read("id,role,employer,id,min,max,per\n1,a,b,2,5,6,year\n", Schedule {})
-  expect listing.ads.map(ad => ad.range) == [Range { low: 5, high: 6 }]
+  expect listing.ads().map(ad => ad.range) == [Range { low: 5, high: 6 }]
 }
 
 type Place = Int where 0 <= it <= 7
@@ -76,8 +80,10 @@ test "other columns change nothing, wherever they are" (others: List<(Place, Oth
   }
 
   ad = Ad { role: "Cook", employer: "Inn", location: "Oslo", range: Range { low: 5, high: 6 } }
-  expect read("{headings.join(",")}\n{cells.join(",")}\n", Schedule {})
-    == Listing { ads: [ad], currency: :named("NOK") }
+  expect read("{headings.join(",")}\n{cells.join(",")}\n", Schedule {}) == Listing {
+    entries: [Entry { line: 2, text: "", outcome: :paid(ad) }],
+    currency: :named("NOK"),
+  }
 }
 
 test "a column that's used may not be repeated" {
@@ -96,7 +102,7 @@ fn read_worded(text: Str, column: Str = "salary") -> Listing { read(text, Schedu
 test "the column of text is found like any other, and min and max are then ignored" {
   text = "role,employer,min,MIN, Pay\u{a0} \u{200b}ANNONCÉ\na,b,n/a,1,\" 60k\u{200b}\n+\"\n"
   listing = read_worded(text, each("pay annoncé", " PAY  ANNONCÉ"))
-  expect listing.ads.map(ad => ad.range) == [Range { low: 60_000, high: none }]
+  expect listing.ads().map(ad => ad.range) == [Range { low: 60_000, high: none }]
   expect listing.entries.map(entry => (entry.line, entry.text)) == [(2, "60k +")]
 }
 

@@ -5,20 +5,18 @@ import ./roles
 import ./wording
 
 pub fn as_table(listing: Listing) -> Text {
-  originals = roles.first_postings(listing.ads)
+  originals = roles.first_postings(listing.entries)
   var rows: List<List<Text>> = [["Line", "Read as", "Text"]]
-  var paid_lines = List<Int>()  // The line of each of `listing.ads` so far.
-  for entry in listing.entries {
-    read_as: Text = match entry.reading {
-      :paid(range, _) => match originals[paid_lines.size] {
-        some(first) => "reposting of line {paid_lines[first]}"
-        none => wording.range_text(range.low, range.high)
+  for at, entry in listing.entries {
+    read_as: Text = match entry.outcome {
+      :paid(ad) => match originals[at] {
+        some(first) => "reposting of line {listing.entries[first].line}"
+        none => wording.range_text(ad.range.low, ad.range.high)
       }
       :no_pay => "no pay"
       :unread(_) => "unread"
     }
 
-    if entry.reading is :paid(_, _) { paid_lines.push(entry.line) }
     rows.push(["{entry.line}", read_as, entry.text])
   }
 

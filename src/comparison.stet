@@ -1,5 +1,5 @@
 // Everything that's reported about the ads, before it's put into words or drawn.
-import ./ads { Listing }
+import ./ads { Listing, ads_in }
 import ./currency { Currency }
 import ./estimate { Estimate }
 import ./median { median_of }
@@ -36,8 +36,9 @@ pub fn compare(
   }
 
   // Each distinct ad is in its own role's row exactly once, and in no other.
-  spec counted = distinct_ads(listing.ads)
-  claim every ad in listing.ads {
+  spec paid = ads_in(listing.entries)
+  spec counted = distinct_ads(paid)
+  claim every ad in paid {
     any row in result.rows { is_same_name(ad.role, row.name) }
   }
 
@@ -46,7 +47,7 @@ pub fn compare(
   }
 
   claim every row in result.rows { row.estimate.ranges == ranges_for(counted, row.name) }
-  claim result.rows.sum(row => row.estimate.ranges.size) + result.repostings == listing.ads.size
+  claim result.rows.sum(row => row.estimate.ranges.size) + result.repostings == paid.size
 
   // A row's median and quartiles are those of its own ads, and the offer is passed on as it came.
   claim every row in result.rows { row.median == median_of(row.estimate) }
@@ -57,16 +58,12 @@ pub fn compare(
   claim result.offer == offer
 
   // The ads that were left out are counted as they were read.
-  claim result.without_pay == listing.without_pay
+  claim result.without_pay == listing.entries.count(entry => entry.outcome is :no_pay)
   claim if listing.is_worded { result.unread == listing.unread_count() }
 
-  distinct = roles.without_repostings(listing.ads)
+  distinct = roles.without_repostings(listing.entries)
   groups = roles.group(distinct)
-  unsorted = groups.map(role => row_for(role, with_quartiles))
-  prove every at, role in groups {
-    unsorted[at].name == role.name and unsorted[at].estimate.ranges == role.ranges
-  }
-
+  unsorted = rows_for(groups, with_quartiles)
   prove every ad in distinct {
     any row in unsorted { is_same_name(ad.role, row.name) }
   }
@@ -74,26 +71,33 @@ pub fn compare(
   Comparison {
     rows: highest_first(unsorted),
     offer,
-    repostings: listing.ads.size - distinct.size,
-    without_pay: listing.without_pay,
+    repostings: listing.paid_count() - distinct.size,
+    without_pay: listing.no_pay_count(),
     unread: if listing.is_worded { listing.unread_count() } else { none },
     currency: listing.currency,
     schedule,
   }
 }
 
-fn row_for(role: Role, with_quartiles: Bool) -> Row {
-  claim result.name == role.name and result.estimate.ranges == role.ranges
-  claim result.median == median_of(result.estimate)
-  claim if with_quartiles {
-    result.quartiles == quartiles_of(result.estimate)
-  } else {
-    result.quartiles is none
+fn rows_for(groups: [Role], with_quartiles: Bool) -> List<Row> {
+  claim result.size == groups.size
+  claim every at, role in groups {
+    result[at].name == role.name and result[at].estimate.ranges == role.ranges
   }
 
-  estimate = Estimate(role.ranges)
-  quartiles: Quartiles? = if with_quartiles { quartiles_of(estimate) } else { none }
-  Row { name: role.name, median: median_of(estimate), quartiles, estimate }
+  claim every row in result { row.median == median_of(row.estimate) }
+  claim every row in result {
+    if with_quartiles { row.quartiles == quartiles_of(row.estimate) } else { row.quartiles is none }
+  }
+
+  var rows = List<Row>()
+  for role in groups {
+    estimate = Estimate(role.ranges)
+    quartiles: Quartiles? = if with_quartiles { quartiles_of(estimate) } else { none }
+    rows.push(Row { name: role.name, median: median_of(estimate), quartiles, estimate })
+  }
+
+  rows
 }
 
 // Roles that tie stay in the order of their first ads.

@@ -1,4 +1,4 @@
-import ./ads { Ad, Listing }
+import ./ads { Ad, Entry, Listing }
 import ./comparison { Comparison }
 import ./pay { Pay, Range, Schedule }
 
@@ -31,7 +31,8 @@ pub fn comparison_of(
   var listing = Listing {}
   for number, ranges in roles {
     for range in ranges {
-      listing.ads.push(Ad { role: "role {number}", employer: "", location: "", range })
+      ad = Ad { role: "role {number}", employer: "", location: "", range }
+      listing.entries.push(Entry { line: listing.entries.size + 2, text: "", outcome: :paid(ad) })
     }
   }
 

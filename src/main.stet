@@ -46,7 +46,7 @@ fn read_listing(bytes: [u8], schedule: pay.Schedule, pay_column: Text?) -> ads.L
 
 fn name_unread(listing: ads.Listing) {
   for entry in listing.entries {
-    :unread(reason) = entry.reading else continue
+    :unread(reason) = entry.outcome else continue
     warn("line {entry.line}: \"{entry.text}\" is unread: {reason.message()}")
   }
 }
@@ -104,7 +104,10 @@ fn run(options: Options) {
   bytes = io.reader_or_stdin(file).read_all() catch e { fail Failure.cannot_start("{e}") }
   listing = read_listing(bytes, schedule, options.pay_column)
   name_unread(listing)
-  if listing.ads.is_empty() and not options.list { fail Failure.invalid_ads("no ad gives any pay") }
+  if listing.paid_count() == 0 and not options.list {
+    fail Failure.invalid_ads("no ad gives any pay")
+  }
+
   if out is some(target) { refuse_to_overwrite(file, bytes, target) }
 
   output = if options.list {

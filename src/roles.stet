@@ -1,5 +1,5 @@
 // Removes repostings, and groups the ads that are left by role.
-import ./ads { Ad }
+import ./ads { Ad, Entry, ads_in }
 import ./pay { Range }
 import ./spelling { name_key }
 
@@ -28,21 +28,12 @@ spec fn is_same_job(a: Ad, b: Ad) -> Bool {
 
 // The ads that count: each one that names no employer, or is for a job that no earlier one is for.
 pub spec fn distinct_ads(postings: [Ad]) -> [Ad] {
-  last = postings.last() else return []
-  earlier = postings[..postings.size - 1]
-  is_reposting = not last.employer.is_empty() and any ad in earlier { is_same_job(ad, last) }
-  if is_reposting { distinct_ads(earlier) } else { distinct_ads(earlier) + [last] }
-}
-
-// Keeps the first posting of each job. Round ranges are common, so ads that name no employer can't
-// be told from different jobs, and are all kept.
-pub fn without_repostings(postings: [Ad]) -> List<Ad> {
-  claim result == distinct_ads(postings)
+  // Every ad that names no employer is kept.
   claim result.filter(ad => ad.employer.is_empty()) == postings.filter(ad => ad.employer.is_empty())
 
   // No job is lost, none is made up, and none counts twice.
   claim every ad in postings {
-    any kept in result { job_of(kept) == job_of(ad) }
+    any kept in result { is_same_job(kept, ad) }
   }
 
   claim every ad in postings {
@@ -51,85 +42,113 @@ pub fn without_repostings(postings: [Ad]) -> List<Ad> {
 
   claim every kept in result { postings.has(kept) }
   claim every later in 0..result.size, earlier in 0..later {
-    if job_of(result[earlier]) returns first and job_of(result[later]) returns second {
-      first != second or result[later].employer.is_empty()
-    }
+    not is_same_job(result[earlier], result[later]) or result[later].employer.is_empty()
   }
 
-  var seen = Set<Job>(), distinct = List<Ad>()
-  for at, ad in postings {
-    invariant distinct == distinct_ads(postings[..at])
-    invariant distinct.filter(kept => kept.employer.is_empty())
-      == postings[..at].filter(done => done.employer.is_empty())
-    invariant every job in seen {
-      any done in postings[..at] { job_of(done) == job }
-    }
-
-    invariant every job in seen {
-      any kept in distinct { job_of(kept) == job }
-    }
-
-    invariant every kept in distinct {
-      if job_of(kept) returns job { seen.has(job) }
-    }
-
-    invariant every done in postings[..at] {
-      if job_of(done) returns job { seen.has(job) }
-    }
-
-    invariant every later in 0..distinct.size, earlier in 0..later {
-      if job_of(distinct[earlier]) returns first and job_of(distinct[later]) returns second {
-        first != second or distinct[later].employer.is_empty()
-      }
-    }
-
-    invariant every done in postings[..at] { job_of(done) returns _ }
-
-    is_new = seen.add(job_of(ad))
-    prove every done in postings[..at] { is_same_job(done, ad) == (job_of(done) == job_of(ad)) }
-    prove is_new == not any done in postings[..at] { is_same_job(done, ad) }
-    prove postings[..at + 1][..at] == postings[..at]
-    prove distinct_ads(postings[..at + 1])
-      == if is_new or ad.employer.is_empty() { distinct + [ad] } else { distinct }
-    if is_new or ad.employer.is_empty() { distinct.push(ad) }
-  }
-
-  distinct
+  last = postings.last() else return []
+  earlier = postings[..postings.size - 1]
+  is_reposting = not last.employer.is_empty() and any ad in earlier { is_same_job(ad, last) }
+  if is_reposting { distinct_ads(earlier) } else { distinct_ads(earlier) + [last] }
 }
 
-spec fn is_first_posting(postings: [Ad], at: Int, original: Int?) -> Bool {
-  ad = postings.get(at) else return false
+spec fn is_for_same_job(entry: Entry, ad: Ad) -> Bool {
+  entry.outcome is :paid(other) and is_same_job(other, ad)
+}
+
+spec fn is_first_posting(entries: [Entry], at: Int, original: Int?) -> Bool {
+  entry = entries.get(at) else return false
+  :paid(ad) = entry.outcome else return original is none
   match original {
     some(first) => 0 <= first < at
       and not ad.employer.is_empty()
-      and is_same_job(postings[first], ad)
-      and every earlier in 0..first { not is_same_job(postings[earlier], ad) }
+      and is_for_same_job(entries[first], ad)
+      and every earlier in 0..first { not is_for_same_job(entries[earlier], ad) }
     none => ad.employer.is_empty()
-      or every earlier in 0..at { not is_same_job(postings[earlier], ad) }
+      or every earlier in 0..at { not is_for_same_job(entries[earlier], ad) }
   }
 }
 
-// For each ad, returns where its job was first posted, or none if it isn't a reposting.
-pub fn first_postings(postings: [Ad]) -> List<Int?> {
-  claim result.size == postings.size
-  claim every at in 0..postings.size { is_first_posting(postings, at, result[at]) }
+// For each entry, returns where its job was first posted, or none if it isn't a reposting. Round
+// ranges are common, so ads that name no employer can't be told from different jobs, and never are.
+pub fn first_postings(entries: [Entry]) -> List<Int?> {
+  claim result.size == entries.size
+  claim every at in 0..entries.size { is_first_posting(entries, at, result[at]) }
 
   var first_at = Map<Job, Int>(), originals = List<Int?>()
-  for at, ad in postings {
+  for at, entry in entries {
     invariant originals.size == at
-    invariant every done in 0..at { is_first_posting(postings, done, originals[done]) }
-    invariant every job, place in first_at { 0 <= place < at and job_of(postings[place]) == job }
-    invariant every done in 0..at {
-      if job_of(postings[done]) returns job { first_at.get(job) is some(place) and place <= done }
+    invariant every done in 0..at { is_first_posting(entries, done, originals[done]) }
+    invariant every job, place in first_at {
+      0 <= place < at and entries[place].outcome is :paid(ad) and job_of(ad) == job
     }
 
-    invariant every done in postings[..at] { job_of(done) returns _ }
+    invariant every done in 0..at {
+      if entries[done].outcome is :paid(ad) and job_of(ad) returns job {
+        first_at.get(job) is some(place) and place <= done
+      }
+    }
+
+    invariant every done in entries[..at] {
+      if done.outcome is :paid(ad) { job_of(ad) returns _ }
+    }
+
+    :paid(ad) = entry.outcome else {
+      originals.push(none)
+      continue
+    }
 
     first = first_at.get_or_insert(job_of(ad), at)
     originals.push(if first == at or ad.employer.is_empty() { none } else { first })
   }
 
   originals
+}
+
+// Returns the ads that have pay and aren't repostings.
+pub fn without_repostings(entries: [Entry]) -> List<Ad> {
+  claim result == distinct_ads(ads_in(entries))
+
+  originals = first_postings(entries)
+  var distinct = List<Ad>()
+  for at, entry in entries {
+    invariant distinct == distinct_ads(ads_in(entries[..at]))
+
+    proof adds_if_first(entries, at, originals[at])
+    if entry.outcome is :paid(ad) and originals[at] is none { distinct.push(ad) }
+  }
+
+  distinct
+}
+
+// An entry adds a distinct ad exactly when it has pay and no earlier posting.
+proof fn adds_if_first(entries: [Entry], at: Int, original: Int?) {
+  require 0 <= at < entries.size, is_first_posting(entries, at, original)
+
+  spec before = ads_in(entries[..at])
+  spec after = ads_in(entries[..at + 1])
+  claim if entries[at].outcome is :paid(ad) and original is none {
+    distinct_ads(after) == distinct_ads(before) + [ad]
+  } else {
+    distinct_ads(after) == distinct_ads(before)
+  }
+
+  prove entries[..at + 1][..at] == entries[..at]
+  if entries[at].outcome is :paid(ad) {
+    prove after == before + [ad]
+    prove after[..after.size - 1] == before
+    same_job_in_ads(entries[..at], ad)
+    prove (any other in before { is_same_job(other, ad) })
+      == any earlier in 0..at { is_for_same_job(entries[earlier], ad) }
+  } else {
+    prove after == before
+  }
+}
+
+proof fn same_job_in_ads(entries: [Entry], ad: Ad) {
+  claim (any other in ads_in(entries) { is_same_job(other, ad) })
+    == any entry in entries { is_for_same_job(entry, ad) }
+
+  if entries.size > 0 { same_job_in_ads(entries[..entries.size - 1], ad) }
 }
 
 // The pay of each ad for this role, in the ads' order.

@@ -13,6 +13,8 @@ fn Posting.ad(self) -> Ad {
   Ad { role: @role.text, employer: @employer.text, location: @location.text, range }
 }
 
+fn Posting.entry(self) -> Entry { Entry { line: 2, text: "", outcome: :paid(@ad()) } }
+
 fn Posting.repeats(self, earlier: Posting) -> Bool {
   @employer != :blank
     and @role.meaning == earlier.role.meaning
@@ -27,7 +29,7 @@ test "exactly the ads that repeat an earlier one are removed" (postings: List<Po
     if not postings[..at].any(earlier => posting.repeats(earlier)) { expected.push(posting.ad()) }
   }
 
-  expect without_repostings(postings.map(posting => posting.ad())) == expected
+  expect without_repostings(postings.map(posting => posting.entry())) == expected
 }
 
 test "a reposting points to the first ad that it repeats" (postings: List<Posting>) {
@@ -35,7 +37,7 @@ test "a reposting points to the first ad that it repeats" (postings: List<Postin
     postings[..at].find_where(earlier => postings[at].repeats(earlier))
   })
 
-  expect first_postings(postings.map(posting => posting.ad())) == expected
+  expect first_postings(postings.map(posting => posting.entry())) == expected
 }
 
 test "every ad goes to its own role, however that's spelled" (postings: List<Posting>) {
