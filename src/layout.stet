@@ -110,3 +110,11 @@ pub fn height_at(outline: Outline, x: F64) -> F64 {
   part = x / column_width - F64(column)
   (F64(outline[column]) * (1.0 - part) + F64(outline[column + 1]) * part) / 10.0
 }
+
+// Returns how far down the plot a row's baseline is, in pixels.
+pub fn Layout.baseline_y(self, at: Int) -> F64 { F64(@baselines[at]) / 10.0 }
+
+// Returns how far down the plot a row's outline is at x, in pixels.
+pub fn Layout.outline_y(self, at: Int, x: F64) -> F64 {
+  @baseline_y(at) - height_at(@outlines[at], x)
+}

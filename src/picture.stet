@@ -4,12 +4,14 @@ import unicode
 import ./axis { Axis }
 import ./comparison { Comparison, Row }
 import ./estimate { Estimate, Tail }
-import ./layout { Layout, column_width, height_at }
-import ./pay { Pay }
-import ./quartiles { Quartiles }
+import ./layout { Layout, column_width }
+import ./marks { Marks }
 import ./spacing { Outline, columns }
+import ./uprights { Upright, uprights_for }
 import ./wording
 
+// This is copied into the picture, and so it has no comments. marks.stet relies on the width of the
+// stroke of `.offer-mark`.
 const style: Html = embed "style.html"
 
 const margin = 32.0
@@ -28,19 +30,12 @@ const tip_clearance = 24.0
 // The column that says how much of each role the offer beats.
 const standing_width = 84.0
 
-// A median or a quartile can lie where its ridge is flat, and still needs a line. This is less than
-// the 8 pixels that are kept clear below a peak behind it.
-const min_upright_height = 6.0
-
-// The radius of one of the offer's marks, with its stroke.
-const mark_radius = 5.0
-
 // A longer name is cut short, and shown in full when the pointer is on its ridge.
 const max_name_columns = 44
 
 pub fn as_svg(comparison: Comparison, title: Str) -> Text {
   plan = layout.lay_out(comparison)
-  bottom = baseline_of(plan, comparison.rows.size - 1)
+  bottom = plan.baseline_y(comparison.rows.size - 1)
   gutter = gutter_width(comparison.rows)
   left = margin + label_width(comparison.rows) + gutter
   right = gutter + margin + if comparison.offer is none { 0.0 } else { standing_width }
@@ -48,16 +43,16 @@ pub fn as_svg(comparison: Comparison, title: Str) -> Text {
   key = key_lines(comparison)
   footer = footer_height + F64(key.size) * line_height
   height = px(header_height + bottom + footer)
+  offer_marks = comparison.offer.map(figure => Marks(figure, plan))
   uprights = List.filled_by(comparison.rows.size, at => {
-    uprights_for(comparison.rows[at], plan.outlines[at], plan.axis)
+    uprights_for(comparison.rows[at], plan, at, offer_marks)
   })
 
   rows = List.filled_by(comparison.rows.size, at => {
     draw_row(comparison.rows[at], uprights[at], plan, at, gutter)
   })
 
-  marks = comparison.offer.map(figure => marks_for(figure, plan))
-  offer: Html = if marks is some(placed) {
+  offer: Html = if offer_marks is some(placed) {
     draw_offer(placed, comparison.rows, plan, gutter)
   } else {
     ""
@@ -70,7 +65,7 @@ pub fn as_svg(comparison: Comparison, title: Str) -> Text {
     <text class="title" x="{margin}" y="46">{title}</text>
     <text x="{margin}" y="68">{wording.basis_text(comparison)}</text>
     <g transform="translate({px(left)} {header_height})">
-    {draw_axis(plan.axis, bottom)}{rows}{offer}{draw_hidden_uprights(uprights, plan, marks)}</g>
+    {draw_axis(plan.axis, bottom)}{rows}{offer}{draw_hidden_uprights(uprights, plan)}</g>
     {draw_key(header_height + bottom + 56.0, key)}</svg>
 
     """
@@ -78,8 +73,6 @@ pub fn as_svg(comparison: Comparison, title: Str) -> Text {
 }
 
 fn px(length: F64) -> Text { length.to_fixed(1).without_trailing_zeros() }
-
-fn baseline_of(plan: Layout, at: Int) -> F64 { F64(plan.baselines[at]) / 10.0 }
 
 fn draw_axis(pay_axis: Axis, bottom: F64) -> List<Html> {
   var parts = List<Html>()
@@ -101,7 +94,7 @@ fn draw_row(row: Row, uprights: [Upright], plan: Layout, at: Int, gutter: F64) -
   outline = plan.outlines[at]
   color = color_for(row, at, plan.outlines.size)
   """
-    <g class="row" transform="translate(0 {px(baseline_of(plan, at))})"><title>{row.name}</title>
+    <g class="row" transform="translate(0 {px(plan.baseline_y(at))})"><title>{row.name}</title>
     <line class="baseline" x2="{axis.width}"/>
     {arrows_for(row.estimate).map(arrow => draw_arrow(arrow, plan.axis, gutter))}
     {draw_ridge(outline, color)}
@@ -129,25 +122,8 @@ fn color_for(row: Row, at: Int, row_count: Int) -> Text {
   "hsl({px(250.0 - 240.0 * depth)}, {px(26.0 + 56.0 * depth * depth)}%, {px(60.0 + 18.0 * depth)}%)"
 }
 
-// A median's or a quartile's line, which rises from its row's baseline.
-data Upright { kind: UprightKind, x: F64, height: F64 }
-
-type UprightKind = median | quartile
-
-// The median comes last, so that it's painted over a quartile at the same pay.
-fn uprights_for(row: Row, outline: Outline, pay_axis: Axis) -> List<Upright> {
-  var figures = List<(UprightKind, Pay?)>()
-  if row.quartiles is some(Quartiles { lower, upper }) {
-    figures.extend([(:quartile, lower.estimate), (:quartile, upper.estimate)])
-  }
-
-  figures.push((:median, row.median.estimate))
-  figures.filter_map(((kind, figure)) => {
-    x = pay_axis.x_of(try figure)
-    Upright { kind, x, height: max(height_at(outline, x), min_upright_height) }
-  })
-}
-
+// The median's solid line is styled in style.html, which goes whole into every picture. The other
+// three lines carry their own style, so that they add nothing to a picture that doesn't draw them.
 fn draw_upright(upright: Upright) -> Html {
   (x, top) = (px(upright.x), px(-upright.height))
   match upright.kind {
@@ -157,11 +133,11 @@ fn draw_upright(upright: Upright) -> Html {
 }
 
 // The spacing doesn't keep these lines in view, so a hidden one is dotted over everything else.
-fn draw_hidden_uprights(uprights: [List<Upright>], plan: Layout, marks: Marks?) -> List<Html> {
+fn draw_hidden_uprights(uprights: [List<Upright>], plan: Layout) -> List<Html> {
   var parts = List<Html>()
   for at, in_row in uprights {
-    for upright in in_row.filter(line => is_hidden(line, plan, at, marks)) {
-      parts.push(draw_dotted(upright, baseline_of(plan, at)))
+    for upright in in_row.filter(line => line.is_hidden) {
+      parts.push(draw_dotted(upright, plan.baseline_y(at)))
     }
   }
 
@@ -174,22 +150,6 @@ fn draw_dotted(upright: Upright, baseline: F64) -> Html {
     :median => "<path class='median-behind' stroke='#1f2733' stroke-width='2.5' stroke-dasharray='2.5 1.5' d='{path}'/>"
     :quartile => "<path class='quartile-behind' stroke='#1f2733' stroke-opacity='0.7' stroke-dasharray='1 2' d='{path}'/>"
   }
-}
-
-// A line is hidden if the ridges in front and the offer's marks leave less than
-// `min_upright_height` of it in view.
-fn is_hidden(upright: Upright, plan: Layout, at: Int, marks: Marks?) -> Bool {
-  top = baseline_of(plan, at) - upright.height
-  var in_view = upright.height
-  for front in at + 1..plan.outlines.size {
-    if plan.baselines[front] - spacing.max_height > plan.baselines[at] { break }
-    cover = baseline_of(plan, front) - height_at(plan.outlines[front], upright.x)
-    in_view = min(in_view, cover - top)
-  }
-
-  if in_view < min_upright_height { return true }
-  under_marks = marks?.length_over(upright.x, top, top + in_view) else 0.0
-  in_view - under_marks < min_upright_height
 }
 
 // A tail is an arrow that leaves the axis, since it has no last value to be drawn at.
@@ -277,36 +237,15 @@ fn gutter_width(rows: [Row]) -> F64 {
   F64(widest) + tip_clearance
 }
 
-// The offer has a mark on each ridge's outline, and those go down the page with the rows.
-data Marks { offer: Pay, x: F64, ys: List<F64> }
-
-fn marks_for(offer: Pay, plan: Layout) -> Marks {
-  x = plan.axis.x_of(offer)
-  ys = List.filled_by(plan.outlines.size, at => {
-    baseline_of(plan, at) - height_at(plan.outlines[at], x)
-  })
-
-  Marks { offer, x, ys }
-}
-
-// Returns how much of an upright line the marks cover. Where two of them overlap, both count.
-fn Marks.length_over(self, x: F64, top: F64, foot: F64) -> F64 {
-  if (x - @x).abs() >= mark_radius { return 0.0 }
-  reach = (mark_radius.powi(2) - (x - @x).powi(2)).sqrt()
-  first = @ys.partition_point(y => y + reach <= top)
-  last = @ys.partition_point(y => y - reach < foot)
-  @ys[first..last].sum(y => min(y + reach, foot) - max(y - reach, top))
-}
-
 // This is painted over all the ridges. Their spacing keeps each mark's own outline in view.
 fn draw_offer(placed: Marks, rows: [Row], plan: Layout, gutter: F64) -> Html {
   Marks { offer, x, ys } = placed
   right = axis.width + gutter + standing_width
-  var marks = List<Html>()
+  var standings = List<Html>()
   for at, row in rows {
-    baseline = baseline_of(plan, at)
-    marks.push("""
-      <circle class="offer-mark" fill="{color_for(row, at, rows.size)}" cx="{px(x)}" cy="{px(ys[at])}" r="4"/>
+    baseline = plan.baseline_y(at)
+    standings.push("""
+      <circle class="offer-mark" fill="{color_for(row, at, rows.size)}" cx="{px(x)}" cy="{px(ys[at])}" r="{marks.radius}"/>
       <text class="offer" x="{right}" y="{px(baseline)}" text-anchor="end">{wording.standing_text(row.estimate, offer)}</text>
       <text class="small" x="{right}" y="{px(baseline + line_height)}" text-anchor="end">({wording.standing_limits_text(row.estimate, offer)})</text>
 
@@ -316,8 +255,8 @@ fn draw_offer(placed: Marks, rows: [Row], plan: Layout, gutter: F64) -> Html {
   """
     <text class="offer" x="{px(x)}" y="-30" text-anchor="middle">Your offer: {offer.with_commas()}</text>
     <text class="offer" x="{right}" y="-30" text-anchor="end">It beats</text>
-    <line class="offer-line" x1="{px(x)}" x2="{px(x)}" y1="-4" y2="{px(baseline_of(plan, rows.size - 1) + 8.0)}"/>
-    {marks}
+    <line class="offer-line" x1="{px(x)}" x2="{px(x)}" y1="-4" y2="{px(plan.baseline_y(rows.size - 1) + 8.0)}"/>
+    {standings}
     """
 }
 

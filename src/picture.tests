@@ -2,7 +2,7 @@
 import ./helpers {
   Quotes, Step, at_least, at_most, between, comparison_of, exactly, figure_at, ranges_of,
 }
-import ./pay { Range }
+import ./pay { Pay, Range }
 import ./quartiles { quartiles_of }
 import ./summary
 
