@@ -395,7 +395,8 @@ fn check_limits(compared: Comparison, offer: Pay) {
     expect (limits.right - figure.right).abs() < 0.01 and 0.0 <= limits.top - figure.bottom < 4.0
 
     // The ridges end with the axis, and the arrows beyond it.
-    expect limits.left > left + axis.width + gutter_width(compared.rows) - tip_clearance
+    expect limits.left
+      > left + axis.width + page.measure(compared, layout.lay_out(compared), "").overhang()
   }
 
   for label in standings + key {
