@@ -11,6 +11,7 @@ pub fn at_most(high: Pay) -> Range { Range { low: none, high } }
 pub type Step = Int where 0 <= it <= 6
 pub type Quote = closed(Step, Step) | floor(Step) | ceiling(Step)
 pub type Quotes = List<Quote> where 1 <= it.size <= 12
+pub type Roles = List<Quotes> where 1 <= it.size <= 5
 
 pub fn figure_at(step: Step) -> Pay { 60_000 + 10_000 * step }
 
@@ -37,4 +38,13 @@ pub fn comparison_of(
   }
 
   comparison.compare(listing, Schedule {}, offer, with_quartiles)
+}
+
+// The same, for generated roles.
+pub fn quoted_comparison(
+  roles: [Quotes],
+  offer: Pay? = none,
+  with_quartiles: Bool = false,
+) -> Comparison {
+  comparison_of(roles.map(quotes => ranges_of(quotes)), offer, with_quartiles)
 }

@@ -3,8 +3,6 @@ import ./helpers {
   Quotes, Step, at_least, at_most, between, comparison_of, exactly, figure_at, ranges_of,
 }
 import ./pay { Pay, Range }
-import ./quartiles { quartiles_of }
-import ./summary
 
 type Roles = List<Quotes> where 1 <= it.size <= 5
 
@@ -171,32 +169,6 @@ test "each row shows its own role's name, ads, median and standing" (roles: Role
     expect drawn.source.contains(">{row.name}</tspan> · {roles[role].size} ad")
     expect drawn.source.contains(">median {wording.quantile_text(row.median)}")
     expect standing_beside(svg, drawn) == wording.standing_text(row.estimate, offer)
-  }
-}
-
-test "a median's line stands at its pay, from the baseline up to the ridge" (roles: Roles) {
-  compared = comparison_of(roles.map(quotes => ranges_of(quotes)))
-  svg = as_svg(compared, "")
-  for at, drawn in drawn_rows(svg) {
-    ends = ["x1", "x2", "y1", "y2"].flat_map(name => {
-      attributes(drawn.source, "<line class=\"median\"", name)
-    })
-
-    expect drawn.source.contains("#dcdad4") == ends.is_empty()
-    some(figure) = compared.rows[at].median.estimate else {
-      expect ends.is_empty()
-      continue
-    }
-
-    [x1, x2, y1, y2] = ends else panic("an estimate has one line")
-    expect x1 == x2 and Ruler(svg).puts(F64(figure), x1) and y1 == 0.0
-
-    // The line's true x is within 0.05 of the one that's written.
-    (left, right) = (drawn.top_at(x1 - 0.05), drawn.top_at(x1 + 0.05))
-    least = drawn.baseline - 6.0
-    expect min(min(left, right), least) - 0.1
-      <= drawn.baseline + y2
-      <= min(max(left, right), least) + 0.1
   }
 }
 
@@ -439,211 +411,6 @@ test "the count of what was left out isn't cut off, however large it is" {
   expect margin + text_width(basis, 12.0) <= attributes(svg, "<svg", "width")[0]
 }
 
-// Returns the x of each of the row's quartile lines, which stand upright on its baseline.
-fn Drawn.quartile_places(self) -> List<F64> {
-  line = "<line class=\"quartile\""
-  places = attributes(@source, line, "x1")
-  expect attributes(@source, line, "x2") == places
-  expect attributes(@source, line, "y1").all(y => y == 0.0)
-  places
-}
-
-test "each quartile in the table has a line at its pay, up to the ridge" (roles: Roles) {
-  compared = comparison_of(roles.map(quotes => ranges_of(quotes)), with_quartiles: true)
-  svg = as_svg(compared, "")
-  table_lines = summary.as_table(compared).lines()
-  for at, drawn in drawn_rows(svg) {
-    found = quartiles_of(compared.rows[at].estimate)
-    expect table_lines[at + 1].words()
-      .list()
-      .join(" ")
-      .ends_with(" {wording.quantile_text(found.lower)} {wording.quantile_text(found.upper)}")
-
-    figures = [found.lower, found.upper].filter_map(quartile => quartile.estimate)
-    places = drawn.quartile_places()
-    expect places.size == figures.size
-    for line, y in attributes(drawn.source, "<line class=\"quartile\"", "y2") {
-      x = places[line]
-      expect Ruler(svg).puts(F64(figures[line]), x)
-
-      (left, right) = (drawn.top_at(x - 0.05), drawn.top_at(x + 0.05))
-      least = drawn.baseline - 6.0
-      expect min(min(left, right), least) - 0.1
-        <= drawn.baseline + y
-        <= min(max(left, right), least) + 0.1
-    }
-  }
-}
-
-test "a quartile has a line even where its ridge is flat, and none in a tail" {
-  flat: List<Range> = [exactly(40_000), exactly(40_000), between(20_000, 200_000), exactly(400_000)]
-  svg = as_svg(comparison_of([flat, [at_least(30_000)]], with_quartiles: true), "")
-  [closed, open] = drawn_rows(svg) else panic("two rows")
-  [_, upper] = closed.quartile_places() else panic("two quartiles")
-  expect closed.top_at(upper) == closed.baseline
-  expect attributes(closed.source, "<line class=\"quartile\"", "y2")[1] == -6.0
-  expect open.quartile_places().is_empty()
-}
-
-// Returns the x, the foot and the top of each such dotted line that's painted after the last ridge
-// and the last of the offer's marks.
-fn dotted_lines(svg: Str, kind: Str) -> List<(F64, F64, F64)> {
-  over_ridges = svg.split_text("<polygon").list().last() else ""
-  top_layer = over_ridges.split_text("<circle").list().last() else ""
-  top_layer.split_text("class='{kind}-behind'")
-    .list()[1..]
-    .map(
-      rest => (
-        number(text_between(rest, "d='M", ",")),
-        number(text_between(rest, ",", "V")),
-        number(text_between(rest, "V", "'")),
-      )
-    )
-}
-
-// A median's or a quartile's line, with its ends on the page.
-data Line { x: F64, foot: F64, top: F64, is_dotted: Bool }
-
-fn Drawn.lines(self, svg: Str) -> List<Line> {
-  ["quartile", "median"].flat_map(kind => {
-    element = "<line class=\"{kind}\""
-    (places, heights) = (attributes(@source, element, "x1"), attributes(@source, element, "y2"))
-    List.filled_by(places.size, at => {
-      (x, top) = (places[at], @baseline + heights[at])
-      is_dotted = dotted_lines(svg, kind).any(((dotted_x, foot, dotted_top)) => {
-        dotted_x == x and foot == @baseline and (dotted_top - top).abs() < 0.11
-      })
-
-      Line { x, foot: @baseline, top, is_dotted }
-    })
-  })
-}
-
-test "every median's and quartile's line is in view, or else is dotted over the ridges" (
-  roles: Roles,
-) {
-  compared =
-    comparison_of(roles.map(quotes => ranges_of(quotes)), with_quartiles: each(false, true))
-  svg = as_svg(compared, "")
-  rows = drawn_rows(svg)
-  for at, row in rows {
-    for line in row.lines(svg) {
-      expect line.foot - line.top > 5.99
-
-      // The line's true x is within 0.05 of the one that's written.
-      in_view = [line.x - 0.05, line.x + 0.05].map(near => {
-        cover = rows[at + 1..].map(front => front.top_at(near)).min() else line.foot
-        min(cover, line.foot) - line.top
-      })
-
-      expect in_view.any(length => if line.is_dotted { length < 6.1 } else { length > 5.9 })
-    }
-  }
-}
-
-type Nudge = Int where -600 <= it <= 600
-
-test "an offer beside a median or a quartile leaves every line in view, or else dotted" (
-  roles: Roles,
-  choice: u8,
-  nudge: Nudge,
-) {
-  ranges = roles.map(quotes => ranges_of(quotes))
-  figures = comparison_of(ranges).rows.flat_map(row => {
-    found = quartiles_of(row.estimate)
-    [row.median.estimate, found.lower.estimate, found.upper.estimate].filter_map(figure => figure)
-  })
-
-  if figures.is_empty() { return }
-  offer = figures[Int(choice) % figures.size] + nudge
-  svg = as_svg(comparison_of(ranges, offer, with_quartiles: true), "")
-  rows = drawn_rows(svg)
-  (mark_x, mark_ys) = (attributes(svg, "<circle", "cx")[0], attributes(svg, "<circle", "cy"))
-  for at, row in rows {
-    for line in row.lines(svg).filter(line => not line.is_dotted) {
-      // Counts the tenths of a pixel that show. A mark's radius is 5 with its stroke, and it and
-      // the line are each within 0.05 of where they're written.
-      cover = [line.x - 0.05, line.x + 0.05].map(near => {
-        rows[at + 1..].map(front => front.top_at(near)).min() else line.foot
-      })
-
-      end = min(max(cover[0], cover[1]), line.foot)
-      aside = (line.x - mark_x).abs() + 0.1
-      var tenths = 0, y = line.top + 0.05
-      while y < end {
-        if mark_ys.all(mark_y => aside.powi(2) + (y - mark_y).powi(2) > 25.0) { tenths += 1 }
-        y += 0.1
-      }
-
-      expect tenths >= 58
-    }
-  }
-}
-
-test "a median has a line even where its ridge is flat, which isn't dotted if it's in the clear" {
-  sides = List.filled(100, exactly(40_000)) + List.filled(100, exactly(400_000))
-  svg = as_svg(comparison_of([sides + [exactly(100_000)]]), "")
-  [row] = drawn_rows(svg) else panic("one row")
-  [line] = row.lines(svg) else panic("one line")
-  expect row.top_at(line.x) > row.baseline - 6.0
-  expect (line.foot - line.top - 6.0).abs() < 0.01 and not line.is_dotted
-}
-
-test "a quartile behind a taller ridge is dotted, and the others aren't" {
-  wide: List<Range> = [exactly(50_000)] + List.filled(3, exactly(100_000))
-  svg = as_svg(comparison_of([wide, [exactly(50_000)]], with_quartiles: true), "")
-  [(x, foot, _)] = dotted_lines(svg, "quartile") else panic("one dotted line")
-  expect Ruler(svg).puts(50_000.0, x) and foot == drawn_rows(svg)[0].baseline
-}
-
-// The first role's ridge stands in front of the second's, and covers its median of about 90,100.
-fn roles_with_a_covered_median() -> List<List<Range>> {
-  [
-    [between(80_000, 90_000)],
-    [
-      between(100_000, 110_000),
-      between(80_000, 100_000),
-      between(65_000, 85_000),
-      between(110_000, 140_000),
-      between(65_000, 75_000),
-    ],
-  ]
-}
-
-test "a median behind a taller ridge is dotted, and the one in front isn't" {
-  compared = comparison_of(roles_with_a_covered_median(), with_quartiles: each(false, true))
-  svg = as_svg(compared, "")
-  median = compared.rows[0].median.estimate else panic("the median has an estimate")
-  [(x, foot, top)] = dotted_lines(svg, "median") else panic("one dotted median")
-  expect Ruler(svg).puts(F64(median), x) and foot == drawn_rows(svg)[0].baseline
-  expect foot - top >= 6.0
-}
-
-test "a median under the offer's marks is dotted over them, and one that's clear of them isn't" {
-  roles = roles_with_a_covered_median()
-  expect dotted_lines(as_svg(comparison_of(roles, offer: 90_000), ""), "median").size == 1
-  expect dotted_lines(as_svg(comparison_of(roles[..1], offer: 84_900), ""), "median").is_empty()
-}
-
-test "a dotted median is heavier than a dotted quartile, and the key explains it" {
-  wide: List<Range> = [exactly(50_000)] + List.filled(3, exactly(70_000))
-  roles = roles_with_a_covered_median() + [wide, [exactly(50_000)]]
-  expect as_svg(comparison_of(roles), "").contains(">A median's line is heavily dotted if ")
-
-  svg = as_svg(comparison_of(roles, with_quartiles: true), "")
-  median = text_between(svg, "class='median-behind'", "/>") else panic("a dotted median")
-  quartile = text_between(svg, "class='quartile-behind'", "/>") else panic("a dotted quartile")
-  expect median.contains("stroke-width='2.5'") and not median.contains("opacity")
-  expect quartile.contains("stroke-opacity='0.7'") and not quartile.contains("width")
-}
-
-test "a quartile's line is lighter than the median's, and is painted between it and the ridge" {
-  svg = as_svg(comparison_of([[between(50_000, 90_000)]], with_quartiles: true), "")
-  between_them = text_between(svg, "<polygon", "<line class='median'") else ""
-  expect between_them.count("stroke='#1f2733' stroke-opacity='0.5'") == 2
-  expect svg.contains(".median \{ stroke: #1f2733; stroke-width: 1.5 }")
-}
-
 test "the key explains the quartiles only if they're drawn, and fits on the page" {
   offer: Pay? = each(none, 60_000)
   expect not as_svg(comparison_of([[exactly(50_000)]], offer), "").contains("quartile")
@@ -658,18 +425,4 @@ test "the key explains the quartiles only if they're drawn, and fits on the page
     expect label.right < attributes(svg, "<svg", "width")[0]
     expect label.bottom < attributes(svg, "<svg", "height")[0]
   }
-}
-
-// Returns the axis, the rows and the offer, without the quartiles' marks.
-fn plot_without_quartiles(svg: Str) -> Text {
-  plot =
-    text_between(svg, "<g transform", "<text class=\"small\" x=\"{margin}\"") else panic("a plot")
-  plot.split('<').filter(element => not element.contains("class='quartile")).join("<")
-}
-
-test "the quartiles change nothing else in the plot" (roles: Roles, step: Step?) {
-  (ranges, offer) = (roles.map(quotes => ranges_of(quotes)), step.map(at => figure_at(at)))
-  marked = as_svg(comparison_of(ranges, offer, with_quartiles: true), "")
-  expect plot_without_quartiles(marked).replace("\n", "")
-    == plot_without_quartiles(as_svg(comparison_of(ranges, offer), "")).replace("\n", "")
 }

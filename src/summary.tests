@@ -1,7 +1,5 @@
-import ./helpers { Quotes, comparison_of, ranges_of }
+import ./helpers { Quotes, Roles, comparison_of, quoted_comparison, ranges_of }
 import ./pay { Pay, Range }
-
-type Roles = List<Quotes> where 1 <= it.size <= 4
 
 // Cells are two or more spaces apart.
 fn cells_in(line: Str) -> List<Text> {
@@ -9,10 +7,10 @@ fn cells_in(line: Str) -> List<Text> {
 }
 
 test "the quartiles add two columns, and change no other cell" (roles: Roles, offer: Pay?) {
-  ranges = roles.map(quotes => ranges_of(quotes))
-  without = as_table(comparison_of(ranges, offer)).lines().map(line => cells_in(line))
-  var lines =
-    as_table(comparison_of(ranges, offer, with_quartiles: true)).lines().map(line => cells_in(line))
+  without = as_table(quoted_comparison(roles, offer)).lines().map(line => cells_in(line))
+  var lines = as_table(quoted_comparison(roles, offer, with_quartiles: true))
+    .lines()
+    .map(line => cells_in(line))
   for edit line in lines[..roles.size + 1] { line.remove_range(4, 6) }
   expect lines == without
 }
