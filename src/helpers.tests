@@ -15,6 +15,9 @@ pub type Roles = List<Quotes> where 1 <= it.size <= 5
 
 pub fn figure_at(step: Step) -> Pay { 60_000 + 10_000 * step }
 
+// This offer ties with no generated ad.
+pub fn offer_at(step: Step) -> Pay { figure_at(step) + 4321 }
+
 pub fn ranges_of(quotes: [Quote]) -> List<Range> {
   quotes.map(quote => match quote {
     :closed(a, b) => between(figure_at(min(a, b)), figure_at(max(a, b)))

@@ -182,3 +182,41 @@ pub fn Picture.is_dotted(self, line: Line) -> Bool {
 pub fn Picture.marks(self) -> List<Point> {
   select(@overlay, "circle").map(mark => Point { x: mark.number("cx"), y: mark.number("cy") })
 }
+
+// Returns the texts under "It beats": each row's figure, and then its limits.
+pub fn Picture.standings(self) -> List<Element> {
+  line = @overlay.find_where(element => element.has_class("offer-line")) else return []
+  select(@overlay[line..], "text")
+}
+
+// Returns the figure that's at the height of this row.
+pub fn Picture.standing_beside(self, row: DrawnRow) -> Element {
+  [found] = @standings().filter(text => text.number("y") == row.baseline) else panic("one figure")
+  expect found.attribute("text-anchor") == "end"
+  found
+}
+
+// The room that text takes
+
+// Ordinary text in a bold sans-serif font is about this wide.
+pub fn text_width(text: Str, font_size: F64) -> F64 { 0.55 * font_size * F64(text.char_count()) }
+
+// The part of the page that a text covers.
+pub data Area { left: F64, right: F64, top: F64, bottom: F64 }
+
+pub fn Element.area(self) -> Area {
+  size = if @has_class("small") { 11.0 } else { 13.0 }
+  width = text_width(@text, size)
+  part_before = match @attribute("text-anchor") else "start" {
+    "end" => 1.0
+    "middle" => 0.5
+    else => 0.0
+  }
+
+  (left, y) = (@origin.x + @number("x") - part_before * width, @origin.y + @number("y"))
+  Area { left, right: left + width, top: y - size, bottom: y + size / 4.0 }
+}
+
+pub fn Area.overlaps(self, other: Area) -> Bool {
+  @left < other.right and other.left < @right and @top < other.bottom and other.top < @bottom
+}
