@@ -14,6 +14,9 @@ pub data Tick { x: F64, figure: F64, above: Element, below: Element }
 // A median's or a quartile's line, with its ends in the plot.
 pub data Line { kind: Text, x: F64, foot: F64, top: F64 }
 
+// `start` and `tip` are x's in the plot.
+pub data DrawnArrow { start: F64, tip: F64, label: Text }
+
 pub data DrawnRow {
   source: Text,
   elements: List<Element>,
@@ -61,7 +64,7 @@ pub fn text_between(text: Str, start: Str, end: Str) -> Text? {
   (try text.cut_text(start).1).cut_text(end).0
 }
 
-pub fn to_number(text: Str?) -> F64 { text?.to_float() else panic("that's a number") }
+fn to_number(text: Str?) -> F64 { text?.to_float() else panic("that's a number") }
 
 fn to_point(text: Str, separator: u8) -> Point {
   (x, y) = text.cut(separator)
@@ -120,7 +123,7 @@ pub fn Picture.puts(self, figure: F64, x: F64) -> Bool {
   (first.x + part * (last.x - first.x) - x).abs() <= rounding
 }
 
-// Rows and their lines
+// Rows, with their arrows and lines
 
 fn read_row(source: Str, plot_origin: Point) -> DrawnRow {
   baseline = translation(source).y
@@ -159,6 +162,15 @@ pub fn DrawnRow.top_at(self, x: F64) -> F64 {
 }
 
 pub fn DrawnRow.lines_of(self, kind: Str) -> List<Line> { @lines.filter(line => line.kind == kind) }
+
+pub fn DrawnRow.arrows(self) -> List<DrawnArrow> {
+  (paths, labels) = (select(@elements, "path"), select(@elements, ".small"))
+  List.filled_by(paths.size, at => {
+    path = paths[at].attribute("d") else panic("an arrow is a path")
+    (start, tip) = (text_between(path, "M", ","), text_between(path, ",0H", "M"))
+    DrawnArrow { start: to_number(start), tip: to_number(tip), label: labels[at].text }
+  })
+}
 
 // Returns the dotted lines of this kind that are painted after every ridge and every mark.
 pub fn Picture.dotted_lines(self, kind: Str) -> List<Line> {
