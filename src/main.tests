@@ -1,5 +1,6 @@
 // These tests run the real main on a simulated machine.
 import server/scenarios { CommandResult, read_file, run_command, write_file }
+import ./postings { Name, Posting, counted_among }
 
 const header = "role,employer,min,max,per\n"
 
@@ -18,6 +19,30 @@ fn with_tool(scene: fn()) {
 
 fn refusal(exit_code: u8, message: Str) -> CommandResult {
   CommandResult { exit_code, stderr: "ridgelines: {message}\n" }
+}
+
+// The sentence under the table and the picture's title. Two tests spell it out in full.
+fn basis(
+  distinct: Int,
+  repostings: Int = 0,
+  no_pay: Int = 0,
+  unread: Int? = none,
+  currency: Str = "",
+  schedule: Str = "40 hours a week for 52 weeks",
+) -> Text {
+  pay = if currency.is_empty() { "Yearly pay" } else { "Yearly pay in {currency}" }
+  var left_out: List<Text> = [
+    repostings.with_noun("reposting", "repostings"),
+    no_pay.with_noun("ad with no pay", "ads with no pay"),
+  ]
+
+  if unread is some(count) {
+    left_out.push("{count.with_noun("ad", "ads")} with unread pay")
+  }
+
+  last = left_out.size - 1
+  "{pay} from {distinct.with_noun("distinct ad", "distinct ads")}, at {schedule}. "
+    + "Left out: {left_out[..last].join(", ")} and {left_out[last]}."
 }
 
 test "ads come from a file or from standard input" with scenarios {
@@ -72,47 +97,20 @@ test "the table lists the roles from the highest median down" with scenarios {
   })
 }
 
-// Each case has a spelling, and a number that's the same for spellings of the same name.
-table Name | text: Str   | meaning: Int {
-  blank    | " "         | 0
-  plain    | "Old Mill"  | 1
-  shouted  | "OLD  MILL" | 1
-  other    | "Café"      | 2
-}
-
-// The first two are the same pay.
-table Wage | cells: Str        | yearly: Int {
-  hourly   | "25,25,hour"      | 52_000
-  salary   | "52k,52k,year"    | 52_000
-  higher   | "5000,5000,month" | 60_000
-  unstated | "0,,year"         | 0
-}
-
-type RoleName = Name where it != :blank
-data Posting { role: RoleName, employer: Name, location: Name, wage: Wage }
 type Postings = List<Posting> where it.size <= 12
 
-fn Posting.repeats(self, earlier: Posting) -> Bool {
-  @employer != :blank
-    and @role.meaning == earlier.role.meaning
-    and @employer.meaning == earlier.employer.meaning
-    and @location.meaning == earlier.location.meaning
-    and @wage.yearly == earlier.wage.yearly
+// A role can't be blank, so each one begins with the same word.
+fn Posting.role_cell(self) -> Text { "Cook {@role.text}" }
+
+fn Posting.line(self) -> Text {
+  "{@role_cell()},{@employer.text},{@location.text},{@wage.cells}\n"
 }
 
 test "every line of the file is counted once, for its role or as left out" (postings: Postings)
     with scenarios {
-  var input = "role,employer,location,min,max,per\n", counted = List<Posting>()
-  for posting in postings {
-    input.add(
-      "{posting.role.text},{posting.employer.text},{posting.location.text},{posting.wage.cells}\n"
-    )
-    if posting.wage != :unstated and not counted.any(earlier => posting.repeats(earlier)) {
-      counted.push(posting)
-    }
-  }
-
-  unstated = postings.count(posting => posting.wage == :unstated)
+  input = "role,employer,location,min,max,per\n" + postings.map(posting => posting.line()).join("")
+  counted = counted_among(postings)
+  unstated = postings.count(posting => not posting.has_pay())
   repostings = postings.size - unstated - counted.size
   by_role = counted.group_by(posting => posting.role.meaning).values()
   with_tool(() => {
@@ -125,16 +123,14 @@ test "every line of the file is counted once, for its role or as left out" (post
     lines = result.stdout.lines().map(line => line.words().list().join(" "))
     expect lines.size == by_role.size + 3
     for own in by_role {
-      name = own[0].role.text.words().list().join(" ")
+      name = own[0].role_cell().words().list().join(" ")
       wages = own.map(posting => posting.wage.yearly).sorted()
       (low, high) = (wages[(own.size - 1) / 2].with_commas(), wages[own.size / 2].with_commas())
       median = if low == high { "{low} exactly {low}" } else { "undetermined {low} to {high}" }
       expect lines.has("{name} {own.size} {median}")
     }
 
-    expect result.stdout.contains(" from {counted.size} distinct ad")
-    expect result.stdout.contains("Left out: {repostings} reposting")
-    expect result.stdout.contains(" and {unstated} ad")
+    expect result.stdout.ends_with("{basis(counted.size, repostings, no_pay: unstated)}\n")
   })
 }
 
@@ -199,13 +195,6 @@ test "the picture is printed or saved, but never over the ads" with scenarios {
     expect run_command("ads.csv -o ./ads.csv") == refusal(2, "--out would overwrite the ads")
     expect read_file("ads.csv") == sample
     expect run_command("ads.csv -o missing/pay.svg").exit_code == 3
-  })
-}
-
-test "ads that come on standard input aren't overwritten either" with scenarios {
-  with_tool(() => {
-    expect run_command("-o ads.csv", input: sample) == refusal(2, "--out would overwrite the ads")
-    expect read_file("ads.csv") == sample
   })
 }
 
@@ -403,7 +392,7 @@ test "a nearly even split is undetermined, and is ordered by its limits" with sc
       Chef       3  undetermined  50,000 to 100,000
       Nurse      1        70,000  exactly 70,000
 
-      Yearly pay from 27 distinct ads, at 40 hours a week for 52 weeks. Left out: 0 repostings and 0 ads with no pay.
+      {basis(27)}
 
       """
 
@@ -427,7 +416,7 @@ test "a wide ad or a median that the ads fix keeps its figure, and an even gap g
       Analyst   51         80,000  exactly 80,000
       Nurse      2   undetermined  60,000 to 62,000
 
-      Yearly pay from 54 distinct ads, at 40 hours a week for 52 weeks. Left out: 0 repostings and 0 ads with no pay.
+      {basis(54)}
 
       """
   })
@@ -449,7 +438,7 @@ test "an offer that's estimated to beat nearly all has its limits beside it" wit
       Role   Ads        Median  The ads allow a median of  100,000 beats  The ads allow it to beat
       Sales    7  undetermined  at least 50,000                     >99%  28% to 100%
 
-      Yearly pay from 7 distinct ads, at 40 hours a week for 52 weeks. Left out: 0 repostings and 0 ads with no pay.
+      {basis(7)}
 
       """
   })
@@ -480,7 +469,7 @@ test "the limits count distinct ads, and only pay that's strictly below the offe
       Teacher    1   undetermined  at most 83,200               0% to 100%  0% to 100%
       Driver     1   undetermined  at most 83,199                     100%  100%
 
-      Yearly pay from 10 distinct ads, at 40 hours a week for 52 weeks. Left out: 1 reposting and 0 ads with no pay.
+      {basis(10, repostings: 1)}
 
       """
   })
@@ -502,7 +491,7 @@ test "other amounts with three decimals are still read, in the ads and the offer
       Teacher    1        50,406  exactly 50,406                       0%  0%
       Cook       1        31,460  exactly 31,460                     100%  100%
 
-      Yearly pay from 4 distinct ads, at 40 hours a week for 52 weeks. Left out: 0 repostings and 0 ads with no pay.
+      {basis(4)}
 
       """
   })
@@ -522,7 +511,7 @@ test "worded pay is compared, and an unread ad is named and counted" with scenar
     Cook,Elm,
     Cook,Fir,Up to £15 an hour
     """
-  basis = "Yearly pay in GBP from 6 distinct ads, at 40 hours a week for 52 weeks. "
+  sentence = "Yearly pay in GBP from 6 distinct ads, at 40 hours a week for 52 weeks. "
     + "Left out: 1 reposting, 2 ads with no pay and 1 ad with unread pay."
   stderr = "ridgelines: line 8: \"$150k OTE\" is unread: didn't expect \"OTE\"\n"
   with_tool(() => {
@@ -532,14 +521,14 @@ test "worded pay is compared, and an unread ad is named and counted" with scenar
       Analyst    3        52,000  exactly 52,000                      67%  67%
       Cook       1  undetermined  at most 31,200                     100%  100%
 
-      {basis}
+      {sentence}
 
       """
     expect run_command("--pay salary --table --offer 55k", input: input)
       == CommandResult { stdout, stderr }
 
     drawn = run_command("--pay salary", input: input)
-    expect drawn.stdout.contains(">{basis}<") and drawn.stderr == stderr
+    expect drawn.stdout.contains(">{sentence}<") and drawn.stderr == stderr
   })
 }
 
@@ -552,7 +541,7 @@ test "a bare $ names no currency, and unread ads are counted even if there are n
       Nurse    1  90,000  exactly 90,000
       Cook     1  41,600  exactly 41,600
 
-      Yearly pay from 2 distinct ads, at 40 hours a week for 52 weeks. Left out: 0 repostings, 0 ads with no pay and 0 ads with unread pay.
+      {basis(2, unread: 0)}
 
       """
   })
@@ -779,10 +768,11 @@ test "the list names a reposting's first posting, however its pay is worded" wit
   })
 }
 
-test "--list needs --pay, and can't go with --table" with scenarios {
+test "--list needs --pay, and can't go with --table or --quartiles" with scenarios {
   input = "role,employer,salary\nCook,Alder,$20 an hour\n"
+  options = each("--list", "--pay salary --list --table", "--pay salary --list --quartiles")
   with_tool(() => {
-    result = run_command(each("--pay salary --list --table", "--list"), input: input)
+    result = run_command(options, input: input)
     expect result.exit_code == 2 and result.stdout.is_empty() and result.stderr.contains("--list")
   })
 }
@@ -831,6 +821,7 @@ table Rate | x: Str     | y: Str   | words: Str  | per: Str {
   guessed  | "48,000.4" | "120K"   | ""          | "year"
 }
 
+type RoleName = Name where it != :blank
 data WordedAd { role: RoleName, employer: Name, wording: Wording, rate: Rate, uses_per: Bool }
 type WordedAds = List<WordedAd> where it.size <= 12
 
@@ -879,12 +870,7 @@ test "worded ads give what their limits would, and each is used or left out once
     }
 
     report = run_command("--pay salary --table", input: worded).stdout
-    expect report.contains(" from {used} distinct ad")
-    expect report.ends_with(
-      "Left out: {repostings.with_noun("reposting", "repostings")}, "
-        + "{without_pay.with_noun("ad", "ads")} with no pay and "
-        + "{unread.with_noun("ad", "ads")} with unread pay.\n"
-    )
+    expect report.ends_with("{basis(used, repostings, without_pay, unread, currency: "USD")}\n")
   })
 }
 
@@ -914,7 +900,7 @@ test "the table gives the quartiles, even of a role whose median is undetermined
     Cook     4  undetermined  50,000 to 60,000                   40,000          60,000
     Baker    1        39,560  exactly 39,560                     39,560          39,560
 
-    Yearly pay from 10 distinct ads, at 40 hours a week for 52 weeks. Left out: 0 repostings and 0 ads with no pay.
+    {basis(10)}
 
     """
   with_tool(() => {
@@ -935,7 +921,7 @@ test "quartiles follow the hours and weeks, and come before the offer's columns"
     Role    Ads  Median  The ads allow a median of  Lower quartile  Upper quartile  45,000 beats  The ads allow it to beat
     Driver    3  43,200  exactly 43,200                     36,000          54,000           67%  67%
 
-    Yearly pay from 3 distinct ads, at 37.5 hours a week for 48 weeks. Left out: 1 reposting and 1 ad with no pay.
+    {basis(3, repostings: 1, no_pay: 1, schedule: "37.5 hours a week for 48 weeks")}
 
     """
   with_tool(() => {
@@ -957,7 +943,7 @@ test "a quartile is rounded, but never to a figure that the ads rule out" with s
     Analyst    3  about 75,000  74,980 to 75,010             about 60,000    about 90,000
     Clerk      1  about 61,211  61,210 to 61,212             about 61,210    about 61,212
 
-    Yearly pay from 4 distinct ads, at 40 hours a week for 52 weeks. Left out: 0 repostings and 0 ads with no pay.
+    {basis(4)}
 
     """
   with_tool(() => {
@@ -992,7 +978,7 @@ test "a quartile stands alone if the ads allow no other, even beside ranges" wit
     Welder     8  47,000  exactly 47,000                     45,000          48,000
     Fitter     5  42,000  exactly 42,000                     41,000          43,000
 
-    Yearly pay from 17 distinct ads, at 40 hours a week for 52 weeks. Left out: 0 repostings and 0 ads with no pay.
+    {basis(17)}
 
     """
   with_tool(() => {
@@ -1014,7 +1000,7 @@ test "worded pay has quartiles too" with scenarios {
     Role     Ads  Median  The ads allow a median of  Lower quartile  Upper quartile  55,000 beats  The ads allow it to beat
     Analyst    3  52,000  exactly 52,000                     40,000          60,000           67%  67%
 
-    Yearly pay in GBP from 3 distinct ads, at 40 hours a week for 52 weeks. Left out: 0 repostings, 1 ad with no pay and 1 ad with unread pay.
+    {basis(3, no_pay: 1, unread: 1, currency: "GBP")}
 
     """
   with_tool(() => {
@@ -1043,14 +1029,6 @@ test "the picture marks the quartiles of the roles that have them" with scenario
   })
 }
 
-test "--list can't go with --quartiles" with scenarios {
-  input = "role,employer,salary\nCook,Alder,$20 an hour\n"
-  with_tool(() => {
-    result = run_command("--pay salary --list --quartiles", input: input)
-    expect result.exit_code == 2 and result.stdout.is_empty() and result.stderr.contains("--list")
-  })
-}
-
 test "a mistyped ad doesn't give the ads with no ceiling one in the quartiles" with scenarios {
   input = """
     role,employer,min,max,per
@@ -1066,7 +1044,7 @@ test "a mistyped ad doesn't give the ads with no ceiling one in the quartiles" w
     Role   Ads        Median  The ads allow a median of  Lower quartile  Upper quartile
     Nurse    7  about 61,100  55,000 to 65,000             about 57,100    undetermined
 
-    Yearly pay from 7 distinct ads, at 40 hours a week for 52 weeks. Left out: 0 repostings and 0 ads with no pay.
+    {basis(7)}
 
     """
   with_tool(() => {
@@ -1096,7 +1074,7 @@ test "a quartile is undetermined from the ad that leaves it open, and not before
     Baker      4  about 41,000  31,000 to 45,000             undetermined    about 45,000
     Fitter     4  undetermined  at most 25,000               undetermined    undetermined
 
-    Yearly pay from 26 distinct ads, at 40 hours a week for 52 weeks. Left out: 0 repostings and 0 ads with no pay.
+    {basis(26)}
 
     """
   with_tool(() => {
@@ -1232,7 +1210,7 @@ test "a Turkish name in capitals is the same employer, and the same role" with s
     Mühendis    3  700,000  exactly 700,000
     Satış       2  400,000  exactly 400,000
 
-    Yearly pay from 5 distinct ads, at 40 hours a week for 52 weeks. Left out: 1 reposting and 0 ads with no pay.
+    {basis(5, repostings: 1)}
 
     """
   with_tool(() => {

@@ -1,35 +1,22 @@
-// Each case has a spelling, and a number that's the same for spellings of the same name.
-table Name | text: Str | meaning: Int {
-  blank    | ""        | 0
-  cafe     | "Café"    | 1
-  shouted  | "CAFÉ"    | 1
-  other    | "Mill"    | 2
-}
+import ./postings { Posting, counted_among }
 
-data Posting { role: Name, employer: Name, location: Name, is_floor: Bool }
-
+// Here the higher wage is a floor, so that two ads can differ in their ceiling alone.
 fn Posting.ad(self) -> Ad {
-  range = Range { low: 10, high: if @is_floor { none } else { 20 } }
-  Ad { role: @role.text, employer: @employer.text, location: @location.text, range }
+  Ad {
+    role: @role.text.trim(),
+    employer: @employer.text.trim(),
+    location: @location.text.trim(),
+    range: Range { low: 10, high: if @wage == :higher { none } else { 20 } },
+  }
 }
 
-fn Posting.entry(self) -> Entry { Entry { line: 2, text: "", outcome: :paid(@ad()) } }
-
-fn Posting.repeats(self, earlier: Posting) -> Bool {
-  @employer != :blank
-    and @role.meaning == earlier.role.meaning
-    and @employer.meaning == earlier.employer.meaning
-    and @location.meaning == earlier.location.meaning
-    and @is_floor == earlier.is_floor
+fn Posting.entry(self) -> Entry {
+  Entry { line: 2, text: "", outcome: if @has_pay() { :paid(@ad()) } else { :no_pay } }
 }
 
 test "exactly the ads that repeat an earlier one are removed" (postings: List<Posting>) {
-  var expected = List<Ad>()
-  for at, posting in postings {
-    if not postings[..at].any(earlier => posting.repeats(earlier)) { expected.push(posting.ad()) }
-  }
-
-  expect without_repostings(postings.map(posting => posting.entry())) == expected
+  expect without_repostings(postings.map(posting => posting.entry()))
+    == counted_among(postings).map(posting => posting.ad())
 }
 
 test "a reposting points to the first ad that it repeats" (postings: List<Posting>) {
@@ -47,7 +34,7 @@ test "every ad goes to its own role, however that's spelled" (postings: List<Pos
     if postings[..at].any(earlier => earlier.role.meaning == meaning) { continue }
     same_role = postings.filter(posting => posting.role.meaning == meaning)
     ranges = same_role.map(posting => posting.ad().range)
-    expected.push(Role { name: first.role.text, ranges })
+    expected.push(Role { name: first.role.text.trim(), ranges })
   }
 
   expect group(postings.map(posting => posting.ad())) == expected
