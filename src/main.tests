@@ -1,8 +1,9 @@
-// These tests run the real main on a simulated machine.
+// These tests run the real main on a simulated machine. This file has the helpers that they share,
+// and the tests of input, output and exit codes. command/ has a file for each other subject.
 import server/scenarios { CommandResult, read_file, run_command, write_file }
 import ./postings { Name, Posting, counted_among }
 
-const header = "role,employer,min,max,per\n"
+pub const header = "role,employer,min,max,per\n"
 
 const sample = """
   role,employer,min,max,per
@@ -13,16 +14,16 @@ const sample = """
   Pilot,Air,150k,,year
   """
 
-fn with_tool(scene: fn()) {
+pub fn with_tool(scene: fn()) {
   scenarios.run(main, autostart: false, files: [("ads.csv", sample)], scene)
 }
 
-fn refusal(exit_code: u8, message: Str) -> CommandResult {
+pub fn refusal(exit_code: u8, message: Str) -> CommandResult {
   CommandResult { exit_code, stderr: "ridgelines: {message}\n" }
 }
 
 // The sentence under the table and the picture's title. Two tests spell it out in full.
-fn basis(
+pub fn basis(
   distinct: Int,
   repostings: Int = 0,
   no_pay: Int = 0,
@@ -44,6 +45,16 @@ fn basis(
   "{pay} from {distinct.with_noun("distinct ad", "distinct ads")}, at {schedule}. "
     + "Left out: {left_out[..last].join(", ")} and {left_out[last]}."
 }
+
+pub fn ambiguous(amount: Str, thousands: Str, decimals: Str) -> Text {
+  "\"{amount}\" is ambiguous: write {thousands} if its point marks thousands, "
+    + "or {decimals} if it marks decimals"
+}
+
+// A zero-width space, a soft hyphen, a left-to-right mark, a word joiner and a byte-order mark.
+pub const unseen_marks: List<Text> = ["\u{200b}", "\u{ad}", "\u{200e}", "\u{2060}", "\u{feff}"]
+
+pub type MarkIndex = Int where 0 <= it < 5
 
 test "ads come from a file or from standard input" with scenarios {
   with_tool(() => {
@@ -94,43 +105,6 @@ test "the table lists the roles from the highest median down" with scenarios {
 
       """
     expect run_command("ads.csv --table --hours 37.5 --weeks 48").stdout.contains("exactly 36,000")
-  })
-}
-
-type Postings = List<Posting> where it.size <= 12
-
-// A role can't be blank, so each one begins with the same word.
-fn Posting.role_cell(self) -> Text { "Cook {@role.text}" }
-
-fn Posting.line(self) -> Text {
-  "{@role_cell()},{@employer.text},{@location.text},{@wage.cells}\n"
-}
-
-test "every line of the file is counted once, for its role or as left out" (postings: Postings)
-    with scenarios {
-  input = "role,employer,location,min,max,per\n" + postings.map(posting => posting.line()).join("")
-  counted = counted_among(postings)
-  unstated = postings.count(posting => not posting.has_pay())
-  repostings = postings.size - unstated - counted.size
-  by_role = counted.group_by(posting => posting.role.meaning).values()
-  with_tool(() => {
-    result = run_command("--table", input: input)
-    if counted.is_empty() {
-      expect result == refusal(1, "no ad gives any pay")
-      return
-    }
-
-    lines = result.stdout.lines().map(line => line.words().list().join(" "))
-    expect lines.size == by_role.size + 3
-    for own in by_role {
-      name = own[0].role_cell().words().list().join(" ")
-      wages = own.map(posting => posting.wage.yearly).sorted()
-      (low, high) = (wages[(own.size - 1) / 2].with_commas(), wages[own.size / 2].with_commas())
-      median = if low == high { "{low} exactly {low}" } else { "undetermined {low} to {high}" }
-      expect lines.has("{name} {own.size} {median}")
-    }
-
-    expect result.stdout.ends_with("{basis(counted.size, repostings, no_pay: unstated)}\n")
   })
 }
 
@@ -210,168 +184,6 @@ test "however the ads come, any file can be saved to but one that holds them" wi
     } else {
       expect result == CommandResult {}
       expect read_file("out") == run_command("ads.csv {format}").stdout
-    }
-  })
-}
-
-test "an employer that's only a zero-width space is blank" with scenarios {
-  with_tool(() => {
-    input = "{header}Cook,\u{200b},5,5,year\nCook,\u{200b},5,5,year\n"
-    expect run_command("--table", input: input).stdout.contains(" from 2 distinct ads")
-  })
-}
-
-test "a zero-width space doesn't make a reposting into another role" with scenarios {
-  with_tool(() => {
-    input = "{header}Cook,Inn,5,5,year\nCook\u{200b},Inn,5,5,year\n"
-    expect run_command("--table", input: input).stdout.contains(" from 1 distinct ad,")
-  })
-}
-
-test "a no-break space in a heading doesn't let two currencies through" with scenarios {
-  with_tool(() => {
-    input = "role,employer,min,max,per,currency\u{a0}\na,,5,5,year,USD\na,,700,700,year,JPY\n"
-    expect run_command("", input: input)
-      == refusal(1, "line 3: this ad is in JPY, but earlier ones are in USD")
-  })
-}
-
-// Has a reposting, two like ads with no employer, two locations, an empty row and an ad with no
-// pay.
-const full_sample = """
-  role,employer,location,min,max,per,currency
-  Line cook,Inn,Oslo,20,,hour,NOK
-  Line cook,Inn,Oslo,20,,hour,NOK
-  Line cook,Inn,Bergen,20,,hour,NOK
-  Nurse,,,80k,100k,year,
-  Nurse,,,80k,100k,year,NOK
-  ,,,,,,
-  Nurse,Hope,,,,,
-  """
-
-// A zero-width space, a soft hyphen, a left-to-right mark, a word joiner and a byte-order mark.
-const unseen_marks: List<Text> = ["\u{200b}", "\u{ad}", "\u{200e}", "\u{2060}", "\u{feff}"]
-
-type MarkIndex = Int where 0 <= it < 5
-type Stray = inside(at: u8, mark: MarkIndex) | padding(cell: u8)
-
-test "characters that can't be seen change nothing, wherever they are" (strays: List<Stray>)
-    with scenarios {
-  var input = full_sample.char_list().map(char => "{char}")
-  cell_ends = List.filled_by(input.size, at => at).filter(at => input[at] is "," | "\n")
-  for stray in strays {
-    match stray {
-      :inside(at, mark) => input[Int(at) % input.size].insert(0, unseen_marks[mark])
-      :padding(cell) => input[cell_ends[Int(cell) % cell_ends.size]].insert(0, "\u{a0}")
-    }
-  }
-
-  with_tool(() => {
-    // A role is shown as it's spelled, and a mark may count toward its column's width.
-    var report = run_command("--table", input: input.join("")).stdout
-    for mark in unseen_marks { report = report.replace(mark, "") }
-    expected = run_command("--table", input: full_sample).stdout
-    expect expected.contains(" in NOK from 4 distinct ads")
-    expect report.words().list() == expected.words().list()
-  })
-}
-
-test "a role keeps the unseen characters that its spelling needs" with scenarios {
-  programmer = "برنامه\u{200c}نویس"
-  with_tool(() => {
-    expect run_command("", input: "{header}{programmer},,5,5,year\n").stdout.contains(programmer)
-  })
-}
-
-fn ambiguous(amount: Str, thousands: Str, decimals: Str) -> Text {
-  "\"{amount}\" is ambiguous: write {thousands} if its point marks thousands, "
-    + "or {decimals} if it marks decimals"
-}
-
-test "an ad for 85.000 a year is refused, and not read as eighty-five" with scenarios {
-  with_tool(() => {
-    yearly = "{header}Analyst,Alder,85.000,95.000,year\nAnalyst,Birch,70.000,90.000,year\n"
-    expect run_command("--table --offer 100k", input: yearly)
-      == refusal(1, "line 2: {ambiguous("85.000", "85000", "85.0000")}")
-
-    monthly = "{header}Cook,Alder,15.125,18,hour\nCook,Birch,,3.500,month\n"
-    expect run_command("--table", input: monthly)
-      == refusal(1, "line 3: {ambiguous("3.500", "3500", "3.5000")}")
-  })
-}
-
-test "an offer of 95.000 is refused, and not read as ninety-five" with scenarios {
-  with_tool(() => {
-    expect run_command("--table --offer 95.000", input: "{header}Analyst,Alder,90k,90k,year\n")
-      == refusal(2, "--offer: {ambiguous("95.000", "95000", "95.0000")}")
-  })
-}
-
-type Place = min_column | max_column | offer
-
-// Gives the amount in one of the places where pay can be written.
-fn run_with_amount(amount: Str, per: pay.Period, place: Place) -> CommandResult {
-  match place {
-    :min_column => run_command("--table", input: "{header}Cook,,\" {amount} \",,{per.name}\n")
-    :max_column => run_command("--table", input: "{header}Cook,,,\"{amount}\",{per.adjective}\n")
-    :offer => run_command("ads.csv --table --offer {amount}/{per.name}")
-  }
-}
-
-fn Place.refusal(self, message: Str) -> CommandResult {
-  if self == :offer { refusal(2, "--offer: {message}") } else { refusal(1, "line 2: {message}") }
-}
-
-type Thousands = Int where 1000 <= it <= 9_999_999
-
-test "any pay with points for thousands is refused, unless it's hourly" (
-  figure: Thousands,
-  per: pay.Period,
-  place: Place,
-) with scenarios {
-  if per == :hour { return }
-  with_tool(() => {
-    result = run_with_amount(figure.with_commas().replace(",", "."), per, place)
-    expect result.exit_code == if place == :offer { 2 } else { 1 }
-    expect result.stdout.is_empty()
-    expect run_with_amount("{figure}", per, place).exit_code == 0
-  })
-}
-
-test "an amount of any shape is read as it's written, or refused if it has two meanings"
-    with scenarios {
-  (per, times) = each(
-    (pay.Period.hour, 2080),
-    (pay.Period.day, 260),
-    (pay.Period.week, 52),
-    (pay.Period.month, 12),
-    (pay.Period.year, 1),
-  )
-  place = each(Place.all)
-  with_tool(() => {
-    for whole in ["0", "085", "8", "85", "850", "8500", "1,085"] {
-      for fraction in ["", ".5", ".75", ".625", ".6250"] {
-        for (suffix, scale) in [("", 1.0), ("k", 1000.0)] {
-          amount = "{whole}{fraction}{suffix}"
-          if amount is "0" | "0k" { continue }  // That's no limit, and has a test of its own.
-
-          result = run_with_amount(amount, per, place)
-          if per != :hour and amount is "8.625" | "85.625" | "850.625" {
-            expect result == place.refusal(ambiguous(amount, "{whole}625", "{whole}.6250"))
-            continue
-          }
-
-          // Each fraction is in eighths, so a float holds it exactly.
-          value = "{whole.replace(",", "")}{fraction}".to_float() else panic("that's a number")
-          rounded = (value * scale * F64(times)).round().to_int() else panic("that fits")
-          yearly = rounded.with_commas()
-          expect result.stdout.contains(match place {
-            :min_column => " at least {yearly}\n"
-            :max_column => " at most {yearly}\n"
-            :offer => " {yearly} beats"
-          })
-        }
-      }
     }
   })
 }
@@ -470,28 +282,6 @@ test "the limits count distinct ads, and only pay that's strictly below the offe
       Driver     1   undetermined  at most 83,199                     100%  100%
 
       {basis(10, repostings: 1)}
-
-      """
-  })
-}
-
-test "other amounts with three decimals are still read, in the ads and the offer" with scenarios {
-  input = """
-    role,employer,min,max,per
-    Cook,Alder,15.125,15.125,hour
-    Analyst,Birch,85.125k,85.125k,year
-    Nurse,Cedar,85000.000,0.000,year
-    Teacher,Dune,4200.50,4200.50,month
-    """
-  with_tool(() => {
-    expect run_command("--table --offer 20.125/hour", input: input).stdout == """
-      Role     Ads        Median  The ads allow a median of  41,860 beats  The ads allow it to beat
-      Analyst    1        85,125  exactly 85,125                       0%  0%
-      Nurse      1  undetermined  at least 85,000                      0%  0%
-      Teacher    1        50,406  exactly 50,406                       0%  0%
-      Cook       1        31,460  exactly 31,460                     100%  100%
-
-      {basis(4)}
 
       """
   })
@@ -1082,79 +872,6 @@ test "a quartile is undetermined from the ad that leaves it open, and not before
   })
 }
 
-const headings_again = "this row is a second line of headings, with both \"role\" and \"employer\""
-
-test "joined files stop a run on worded pay at the second line of headings" with scenarios {
-  reordered = """
-    role,employer,salary
-    Nurse,Alder,80k
-    role,salary,employer
-    Nurse,90k,Birch
-    Nurse,95k,Cedar
-    """
-  respelled = """
-    role,employer,salary
-    Nurse,Alder,80k
-    Nurse,Birch,90k
-    \u{feff}Role,EMPLOYER,Pay
-    Nurse,Cedar,95k
-    """
-  with_tool(() => {
-    expect run_command("--pay salary --table", input: reordered)
-      == refusal(1, "line 3: {headings_again}")
-    expect run_command("--pay salary --list", input: respelled)
-      == refusal(1, "line 4: {headings_again}")
-  })
-}
-
-type HeadingStyle = plain | shouted | padded | quoted | marked(MarkIndex)
-
-fn HeadingStyle.spell(self, name: Str) -> Text {
-  match self {
-    :plain => name
-    :shouted => name.upper_ascii()
-    :padded => " {name}\u{a0}"
-    :quoted => "\"{name}\""
-    :marked(mark) => "{unseen_marks[mark]}{name[..1]}{unseen_marks[mark]}{name[1..]}"
-  }
-}
-
-type OtherColumn = salary | min | max | per | location | url
-type OtherColumns = List<OtherColumn> where it.size <= 6
-
-// The first line of another file of ads, which may have any number of columns, in any order.
-data Headings { others: OtherColumns, role: (u8, HeadingStyle), employer: (u8, HeadingStyle) }
-
-fn Headings.line(self) -> Text {
-  var cells: List<Text> = @others.map(column => "{column.name}")
-  for (name, (place, style)) in [("role", @role), ("employer", @employer)] {
-    cells.insert(Int(place) % (cells.size + 1), style.spell(name))
-  }
-
-  cells.join(",")
-}
-
-test "a line of headings is never an ad, whatever its columns and spelling" (headings: Headings)
-    with scenarios {
-  (options, first_file) = each(
-    ("--pay salary --list", "role,employer,salary\nCook,Inn,9k OTE\n"),
-    ("--pay salary", "salary,employer,role,per\n20,Inn,Cook,hour\n"),
-    ("--table", "{header}Cook,Inn,20,20,hour\n"),
-  )
-  with_tool(() => {
-    expect run_command(options, input: "{first_file}{headings.line()}\n")
-      == refusal(1, "line 3: {headings_again}")
-  })
-}
-
-test "a row that doesn't have both headings as whole cells is an ad" with scenarios {
-  names = each("Role,Role", "Cook,Employer", "Role model,Employer", "\"role,employer\",Inn")
-  with_tool(() => {
-    expect run_command("--pay salary --table", input: "role,employer,salary\n{names},50k\n").stdout
-      .contains(" from 1 distinct ad,")
-  })
-}
-
 test "a short first figure leaves worded pay unread, even with no sign" with scenarios {
   input = """
     role,employer,salary,per
@@ -1192,53 +909,5 @@ test "a short first figure leaves worded pay unread, even with no sign" with sce
     """
   with_tool(() => {
     expect run_command("--pay salary --list", input: input) == CommandResult { stdout, stderr }
-  })
-}
-
-test "a Turkish name in capitals is the same employer, and the same role" with scenarios {
-  input = """
-    role,employer,min,max,per
-    Mühendis,Arçelik,900k,900k,year
-    Mühendis,ARÇELİK,900k,900k,year
-    Mühendis,Vestel,600k,600k,year
-    Mühendis,Beko,700k,700k,year
-    Satış,Beko,400k,400k,year
-    SATIŞ,Vestel,400k,400k,year
-    """
-  stdout = """
-    Role      Ads   Median  The ads allow a median of
-    Mühendis    3  700,000  exactly 700,000
-    Satış       2  400,000  exactly 400,000
-
-    {basis(5, repostings: 1)}
-
-    """
-  with_tool(() => {
-    expect run_command("--table", input: input) == CommandResult { stdout }
-  })
-}
-
-test "the dot on an i doesn't tell two ads apart, and another accent does" with scenarios {
-  input = """
-    role,employer,location,salary
-    Aşçı,Şen,İzmir,500k
-    AŞÇI,ŞEN,IZMIR,500k
-    aşçi,şen,izmir,500k
-    Aşçı,Sen,İzmir,500k
-    Cook,Employer,Ankara,500k
-    Role,Şen,Ankara,500k
-    """
-  stdout = """
-    Line  Read as              Text
-       2  exactly 500,000      500k
-       3  reposting of line 2  500k
-       4  reposting of line 2  500k
-       5  exactly 500,000      500k
-       6  exactly 500,000      500k
-       7  exactly 500,000      500k
-
-    """
-  with_tool(() => {
-    expect run_command("--pay salary --list", input: input) == CommandResult { stdout }
   })
 }
