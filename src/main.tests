@@ -1,7 +1,6 @@
 // These tests run the real main on a simulated machine. This file has the helpers that they share,
 // and the tests of input, output and exit codes. command/ has a file for each other subject.
 import server/scenarios { CommandResult, read_file, run_command, write_file }
-import ./postings { Name, Posting, counted_among }
 
 pub const header = "role,employer,min,max,per\n"
 
@@ -287,389 +286,6 @@ test "the limits count distinct ads, and only pay that's strictly below the offe
   })
 }
 
-test "worded pay is compared, and an unread ad is named and counted" with scenarios {
-  input = """
-    role,employer,salary
-    Analyst,Alder,"£52,000 a year"
-    Analyst,Alder,£25/hr
-    Analyst,Birch,£40k + benefits
-    Analyst,Cedar,"£5,000 per month"
-    Sales,Alder,£60-80k+
-    Sales,Birch,"From £70,000"
-    Sales,Cedar,$150k OTE
-    Cook,Dune,Competitive
-    Cook,Elm,
-    Cook,Fir,Up to £15 an hour
-    """
-  sentence = "Yearly pay in GBP from 6 distinct ads, at 40 hours a week for 52 weeks. "
-    + "Left out: 1 reposting, 2 ads with no pay and 1 ad with unread pay."
-  stderr = "ridgelines: line 8: \"$150k OTE\" is unread: didn't expect \"OTE\"\n"
-  with_tool(() => {
-    stdout = """
-      Role     Ads        Median  The ads allow a median of  55,000 beats  The ads allow it to beat
-      Sales      2  undetermined  at least 60,000                      0%  0%
-      Analyst    3        52,000  exactly 52,000                      67%  67%
-      Cook       1  undetermined  at most 31,200                     100%  100%
-
-      {sentence}
-
-      """
-    expect run_command("--pay salary --table --offer 55k", input: input)
-      == CommandResult { stdout, stderr }
-
-    drawn = run_command("--pay salary", input: input)
-    expect drawn.stdout.contains(">{sentence}<") and drawn.stderr == stderr
-  })
-}
-
-test "a bare $ names no currency, and unread ads are counted even if there are none"
-    with scenarios {
-  input = "role,employer,salary\nCook,Alder,$20 an hour\nNurse,Birch,$90k\n"
-  with_tool(() => {
-    expect run_command("--pay salary --table", input: input).stdout == """
-      Role   Ads  Median  The ads allow a median of
-      Nurse    1  90,000  exactly 90,000
-      Cook     1  41,600  exactly 41,600
-
-      {basis(2, unread: 0)}
-
-      """
-  })
-}
-
-test "two ads in different currencies stop a run on worded pay" with scenarios {
-  input = "role,employer,salary,currency\nCook,Alder,$20 an hour,\nCook,Birch,$45k,CAD\nCook,Cedar,€40k,\n"
-  with_tool(() => {
-    expect run_command("--pay salary --table", input: input)
-      == refusal(1, "line 4: this ad is in EUR, but earlier ones are in CAD")
-  })
-}
-
-test "one ad in two currencies is unread, and the run goes on" with scenarios {
-  input = """
-    role,employer,salary,currency
-    Cook,,£50k,USD
-    Cook,,$50k GBP,
-    Cook,,40k EUR - 50k USD,
-    Cook,,$45k,CAD
-    Cook,,Competitive,EUR
-    """
-  stdout = """
-    Line  Read as         Text
-       2  unread          £50k
-       3  unread          $50k GBP
-       4  unread          40k EUR - 50k USD
-       5  exactly 45,000  $45k
-       6  no pay          Competitive
-
-    """
-  stderr = """
-    ridgelines: line 2: "£50k" is unread: it's in both GBP and USD
-    ridgelines: line 3: "$50k GBP" is unread: it's in both $ and GBP
-    ridgelines: line 4: "40k EUR - 50k USD" is unread: it's in both EUR and USD
-
-    """
-  with_tool(() => {
-    expect run_command("--pay salary --list", input: input) == CommandResult { stdout, stderr }
-  })
-}
-
-test "unread ads are named even if no ad has pay, with no control characters" with scenarios {
-  with_tool(() => {
-    result = run_command("--pay salary", input: "role,employer,salary\nCook,,9\u{1b}\nCook,,\n")
-    expect result.exit_code == 1 and result.stdout.is_empty()
-    [unread, stop] = result.stderr.lines() else panic("two lines")
-    expect unread.starts_with("ridgelines: line 2: \"9") and not unread.contains("\u{1b}")
-    expect stop == "ridgelines: no ad gives any pay"
-  })
-}
-
-test "the list shows how each form and period was read" with scenarios {
-  input = """
-    role,employer,salary
-    Analyst,,"$80,000 - $100,000 a year"
-    Analyst,,$80K/yr – $95K/yr
-    Analyst,,From $20 to $27.50 an hour
-    Analyst,,"Between USD 4,000 and USD 5,000 monthly"
-    Analyst,,Up to $25/hr
-    Analyst,,Starting at $300 per day
-    Analyst,,"at least 1,500 / wk"
-    Analyst,,"FROM $70,000 USD PER ANNUM"
-    Analyst,,$15.125 hourly
-    Analyst,,Competitive
-    """
-  with_tool(() => {
-    result = run_command("--pay salary --list", input: input)
-    expect result.stdout == """
-      Line  Read as            Text
-         2  80,000 to 100,000  $80,000 - $100,000 a year
-         3  80,000 to 95,000   $80K/yr – $95K/yr
-         4  41,600 to 57,200   From $20 to $27.50 an hour
-         5  48,000 to 60,000   Between USD 4,000 and USD 5,000 monthly
-         6  at most 52,000     Up to $25/hr
-         7  at least 78,000    Starting at $300 per day
-         8  at least 78,000    at least 1,500 / wk
-         9  at least 70,000    FROM $70,000 USD PER ANNUM
-        10  exactly 31,460     $15.125 hourly
-        11  no pay             Competitive
-
-      """
-    expect result.exit_code == 0 and result.stderr.is_empty()
-  })
-}
-
-test "the list shows shared k's, open ends, extras and zeros" with scenarios {
-  input = """
-    role,employer,salary
-    Analyst,,£80-100k
-    Analyst,,£80k - £100k+
-    Analyst,,£60k+
-    Analyst,,£60k + bonus
-    Analyst,,£60k+ plus equity + benefits DOE
-    Analyst,,£25+/hr
-    Analyst,,£25/hr+
-    Analyst,,"£0 - £50,000"
-    Analyst,,£0
-    Analyst,,"£15,000"
-    Analyst,,"£1,000 - £5,000,000 a year"
-    Analyst,,"9,000,000 a year"
-    """
-  with_tool(() => {
-    result = run_command("--pay salary --list", input: input)
-    expect result.stdout == """
-      Line  Read as             Text
-         2  80,000 to 100,000   £80-100k
-         3  at least 80,000     £80k - £100k+
-         4  at least 60,000     £60k+
-         5  exactly 60,000      £60k + bonus
-         6  at least 60,000     £60k+ plus equity + benefits DOE
-         7  at least 52,000     £25+/hr
-         8  at least 52,000     £25/hr+
-         9  at most 50,000      £0 - £50,000
-        10  no pay              £0
-        11  exactly 15,000      £15,000
-        12  1,000 to 5,000,000  £1,000 - £5,000,000 a year
-        13  exactly 9,000,000   9,000,000 a year
-
-      """
-    expect result.exit_code == 0 and result.stderr.is_empty()
-  })
-}
-
-test "a floor may also end in a plus, but a ceiling may not" with scenarios {
-  input = """
-    role,employer,salary
-    Cook,,From $60k+
-    Cook,,Starting at $20+/hr
-    Cook,,At least $25/hr+ plus tips
-    Cook,,From $60k + bonus
-    Cook,,Up to $60k+
-    """
-  with_tool(() => {
-    result = run_command("--pay salary --list", input: input)
-    expect result.stdout == """
-      Line  Read as          Text
-         2  at least 60,000  From $60k+
-         3  at least 41,600  Starting at $20+/hr
-         4  at least 52,000  At least $25/hr+ plus tips
-         5  at least 60,000  From $60k + bonus
-         6  unread           Up to $60k+
-
-      """
-    expect result.exit_code == 0 and result.stderr.contains("line 6")
-  })
-}
-
-test "the list is written even if no ad has pay, and each unread one has its reason"
-    with scenarios {
-  input = """
-    role,employer,salary
-    Analyst,,"$14,999"
-    Analyst,,$25 - $30
-    Analyst,,$120k OTE
-    Analyst,,$60k + $20k bonus
-    Analyst,,"$2,400 biweekly"
-    Analyst,,"$25/hr - $70,000/yr"
-    Analyst,,85.000 € a year
-    Analyst,,$90k - $70k
-    Analyst,,"$52,000 an hour"
-    Analyst,,$18 a year
-    Analyst,,Up to $100k+
-    """
-  with_tool(() => {
-    result = run_command("--pay salary --list", input: input)
-    expect result.stdout == """
-      Line  Read as  Text
-         2  unread   $14,999
-         3  unread   $25 - $30
-         4  unread   $120k OTE
-         5  unread   $60k + $20k bonus
-         6  unread   $2,400 biweekly
-         7  unread   $25/hr - $70,000/yr
-         8  unread   85.000 € a year
-         9  unread   $90k - $70k
-        10  unread   $52,000 an hour
-        11  unread   $18 a year
-        12  unread   Up to $100k+
-
-      """
-    expect result.exit_code == 0
-    expect result.stderr.replace("ridgelines: ", "") == """
-      line 2: "$14,999" is unread: it has no period, and a limit under 15,000 isn't taken to be yearly
-      line 3: "$25 - $30" is unread: it has no period, and a limit under 15,000 isn't taken to be yearly
-      line 4: "$120k OTE" is unread: didn't expect "OTE"
-      line 5: "$60k + $20k bonus" is unread: didn't expect "$20k bonus"
-      line 6: "$2,400 biweekly" is unread: didn't expect "biweekly"
-      line 7: "$25/hr - $70,000/yr" is unread: the first figure has a period that the second doesn't
-      line 8: "85.000 € a year" is unread: {ambiguous("85.000", "85000", "85.0000")}
-      line 9: "$90k - $70k" is unread: the first figure is above the second
-      line 10: "$52,000 an hour" is unread: 108,160,000 a year isn't from 1,000 to 5,000,000
-      line 11: "$18 a year" is unread: 18 a year isn't from 1,000 to 5,000,000
-      line 12: "Up to $100k+" is unread: it isn't worded as an exact figure, a range, a floor or a ceiling
-
-      """
-  })
-}
-
-test "the list names a reposting's first posting, however its pay is worded" with scenarios {
-  input = """
-    Role,Employer,Pay Range,per,min
-    Nurse,Alder,$40 - $50 an hour,,n/a
-    ,,,,
-    nurse,ALDER,"$78,000 to $97,500",,
-    Nurse,Birch,40-50,hourly,
-    Nurse,Alder,"$6,500-$8,125/mo",year,
-    Nurse,Alder,$40 - $50+ an hour,,
-    Nurse,Cedar,"$20,000",month,
-    """
-  with_tool(() => {
-    result = run_command("--pay 'pay range' --list --hours 37.5", input: input)
-    expect result.stdout == """
-      Line  Read as              Text
-         2  78,000 to 97,500     $40 - $50 an hour
-         4  reposting of line 2  $78,000 to $97,500
-         5  78,000 to 97,500     40-50
-         6  reposting of line 2  $6,500-$8,125/mo
-         7  at least 78,000      $40 - $50+ an hour
-         8  exactly 240,000      $20,000
-
-      """
-    expect result.exit_code == 0 and result.stderr.is_empty()
-  })
-}
-
-test "--list needs --pay, and can't go with --table or --quartiles" with scenarios {
-  input = "role,employer,salary\nCook,Alder,$20 an hour\n"
-  options = each("--list", "--pay salary --list --table", "--pay salary --list --quartiles")
-  with_tool(() => {
-    result = run_command(options, input: input)
-    expect result.exit_code == 2 and result.stdout.is_empty() and result.stderr.contains("--list")
-  })
-}
-
-test "the list is saved like the picture, and never over the ads" with scenarios {
-  input = "role,employer,salary\nCook,,\nCook,,\"No\n\u{1b}ne\"\nCook,,20k\n"
-  with_tool(() => {
-    write_file("worded.csv", input)
-    expect run_command("worded.csv --pay salary --list -o list.txt") == CommandResult {}
-    expect read_file("list.txt") == """
-      Line  Read as         Text
-         2  no pay
-         3  no pay          No \u{fffd}ne
-         5  exactly 20,000  20k
-
-      """
-    expect run_command("worded.csv --pay salary --list -o worded.csv")
-      == refusal(2, "--out would overwrite the ads")
-    expect read_file("worded.csv") == input
-  })
-}
-
-// X and Y stand for the two figures, and P for the period.
-table Wording  | text: Str                | min: Str | max: Str {
-  exact        | "XP"                     | "X"      | "X"
-  with_bonus   | "$XP + bonus"            | "X"      | "X"
-  dashed       | "$XP – $YP"              | "X"      | "Y"
-  from_to      | "From X to Y USDP DOE"   | "X"      | "Y"
-  between      | "between $X and $YP"     | "X"      | "Y"
-  open_range   | "X-Y+P plus tips"        | "X"      | ""
-  open_figure  | "XP+ + equity"           | "X"      | ""
-  starting     | "Starting at $XP"        | "X"      | ""
-  zero_ceiling | "X - 0P"                 | "X"      | ""
-  ceiling      | "Up TO Y$P + commission" | ""       | "Y"
-  zero_floor   | "$0 - $YP"               | ""       | "Y"
-  vague        | "Competitive"            | ""       | ""
-  unread       | "$XP OTE"                | ""       | ""
-}
-
-table Rate | x: Str     | y: Str   | words: Str  | per: Str {
-  hourly   | "25"       | "37.125" | "/hr"       | "hour"
-  daily    | "200"      | "410.50" | " a day"    | "day"
-  weekly   | "1,000"    | "1.5k"   | " weekly"   | "week"
-  monthly  | "4000"     | "6,500"  | " per mo"   | "month"
-  yearly   | "52k"      | "78,000" | " annually" | "year"
-  guessed  | "48,000.4" | "120K"   | ""          | "year"
-}
-
-type RoleName = Name where it != :blank
-data WordedAd { role: RoleName, employer: Name, wording: Wording, rate: Rate, uses_per: Bool }
-type WordedAds = List<WordedAd> where it.size <= 12
-
-fn WordedAd.fill(self, pattern: Str) -> Text {
-  period = if @uses_per { "" } else { @rate.words }
-  pattern.replace("X", @rate.x).replace("Y", @rate.y).replace("P", period)
-}
-
-fn WordedAd.line(self) -> Text {
-  per = if @uses_per { @rate.per } else { "" }
-  "{@role.text},{@employer.text},\"{@fill(@wording.text)}\",{per},USD\n"
-}
-
-fn WordedAd.line_split_by_hand(self) -> Text {
-  limits = "\"{@fill(@wording.min)}\",\"{@fill(@wording.max)}\""
-  "{@role.text},{@employer.text},{limits},{@rate.per},USD\n"
-}
-
-test "worded ads give what their limits would, and each is used or left out once" (
-  postings: WordedAds,
-) with scenarios {
-  readable = postings.filter(ad => ad.wording != :unread)
-  unread = postings.size - readable.size
-  worded = "role,employer,salary,per,currency\n" + postings.map(ad => ad.line()).join("")
-  split =
-    "role,employer,min,max,per,currency\n" + readable.map(ad => ad.line_split_by_hand()).join("")
-  with_tool(() => {
-    listed = run_command("--pay salary --list", input: worded)
-    rows = listed.stdout.lines()[1..]
-    expect rows.size == postings.size and listed.stderr.lines().size == unread
-    for at, ad in postings {
-      expect rows[at].trim_start().starts_with("{at + 2}  ")
-      expect listed.stderr.contains(" line {at + 2}: ") == (ad.wording == :unread)
-    }
-
-    if readable.all(ad => ad.wording == :vague) { return }
-    repostings = rows.count(row => row.contains("reposting of line"))
-    without_pay = postings.count(ad => ad.wording == :vague)
-    used = postings.size - repostings - without_pay - unread
-    for format in ["--table", ""] {
-      options = "--hours 37.5 --weeks 48 --offer 60k {format}"
-      result = run_command("--pay salary {options}", input: worded)
-      expect result.stderr == listed.stderr
-      expect without_counts(result.stdout)
-        == without_counts(run_command(options, input: split).stdout)
-    }
-
-    report = run_command("--pay salary --table", input: worded).stdout
-    expect report.ends_with("{basis(used, repostings, without_pay, unread, currency: "USD")}\n")
-  })
-}
-
-// Cuts the sentence on what was left out, which is all that --pay changes.
-fn without_counts(output: Str) -> Text {
-  (before, some(counts)) = output.cut_text("Left out: ") else panic("the output has the counts")
-  "{before}{counts.cut('.').1 else ""}"
-}
-
 test "the table gives the quartiles, even of a role whose median is undetermined" with scenarios {
   input = """
     role,employer,min,max,per
@@ -869,45 +485,5 @@ test "a quartile is undetermined from the ad that leaves it open, and not before
     """
   with_tool(() => {
     expect run_command("--table --quartiles", input: input) == CommandResult { stdout }
-  })
-}
-
-test "a short first figure leaves worded pay unread, even with no sign" with scenarios {
-  input = """
-    role,employer,salary,per
-    Nurse,,"80-100,000 a year",
-    Nurse,,"80-100,000+ a year",
-    Nurse,,"20-25,000",year
-    Nurse,,"Up to 999 a year",
-    Nurse,,"1,000 a year",
-    Nurse,,"80-100k",
-    Nurse,,"0-100,000 a year",
-    Nurse,,"20-25",hour
-    Nurse,,"90-100,000 a month",
-    Nurse,,"9,000,000 a year",
-    """
-  stdout = """
-    Line  Read as             Text
-       2  unread              80-100,000 a year
-       3  unread              80-100,000+ a year
-       4  unread              20-25,000
-       5  unread              Up to 999 a year
-       6  exactly 1,000       1,000 a year
-       7  80,000 to 100,000   80-100k
-       8  at most 100,000     0-100,000 a year
-       9  41,600 to 52,000    20-25
-      10  1,080 to 1,200,000  90-100,000 a month
-      11  exactly 9,000,000   9,000,000 a year
-
-    """
-  stderr = """
-    ridgelines: line 2: "80-100,000 a year" is unread: 80 a year isn't from 1,000 to 5,000,000
-    ridgelines: line 3: "80-100,000+ a year" is unread: 80 a year isn't from 1,000 to 5,000,000
-    ridgelines: line 4: "20-25,000" is unread: 20 a year isn't from 1,000 to 5,000,000
-    ridgelines: line 5: "Up to 999 a year" is unread: 999 a year isn't from 1,000 to 5,000,000
-
-    """
-  with_tool(() => {
-    expect run_command("--pay salary --list", input: input) == CommandResult { stdout, stderr }
   })
 }
