@@ -6,6 +6,8 @@ pub fn single_spaced(text: Str) -> Text { unicode.words(text).join(" ") }
 
 // Also leaves out the characters that can't be seen, such as zero-width spaces and soft hyphens.
 pub fn visible(text: Str) -> Text {
+  if text.bytes.is_ascii() { return single_spaced(text) }  // None of those is in ASCII.
+
   var kept = ""
   for char in text.chars {
     if not unicode.is_default_ignorable(char) { kept.push_char(char) }

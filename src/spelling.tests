@@ -35,3 +35,7 @@ test "every character is the same name as its capital and its lower case" {
     }
   }
 }
+
+test "no ASCII character is one that can't be seen" {
+  for byte in u8(0)..=127 { expect not unicode.is_default_ignorable(Char(byte)) }
+}
