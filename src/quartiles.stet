@@ -74,6 +74,8 @@ fn quartile_at(estimate: Estimate, quarters: Quarters) -> Quantile {
   proof weight_follows_ads(estimate, low)
   proof weight_follows_ads(estimate, high + 1)
   prove any range in ranges { range.low is some(floor) and floor <= low }
+
+  // Like the floor, the ceiling is within what the ads state, so the search stays out of the tails.
   prove any range in ranges { range.high is some(ceiling) and ceiling >= high }
   Quantile.estimated(pay_reaching(estimate, quarters, low, high), low, high)
 }

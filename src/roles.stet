@@ -111,6 +111,7 @@ pub fn without_repostings(entries: [Entry]) -> List<Ad> {
   originals = first_postings(entries)
   var distinct = List<Ad>()
   for at, entry in entries {
+    // What's been kept is the answer for the entries so far.
     invariant distinct == distinct_ads(ads_in(entries[..at]))
 
     proof adds_if_first(entries, at, originals[at])
