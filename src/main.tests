@@ -68,6 +68,10 @@ test "mistakes in the ads exit with 1, and mistakes in the command with 2" with 
   with_tool(() => {
     expect run_command("", input: "{header}a,b,2,1,year\n")
       == refusal(1, "line 2: min is above max")
+    expect run_command(
+      "--table",
+      input: "{header}Cook,Alder,20,25,hour\n,,,,\nCook,Birch,30,20,hour\n",
+    ) == refusal(1, "line 4: min is above max")
     expect run_command("", input: header) == refusal(1, "no ad gives any pay")
     expect run_command("", input: "") == refusal(1, "line 1: there's no column called \"role\"")
     expect run_command("", input: "{header}a,b\n").exit_code == 1

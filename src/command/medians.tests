@@ -1,5 +1,5 @@
 // The medians in the table, and the order of the roles.
-import server/scenarios { run_command }
+import server/scenarios { CommandResult, run_command }
 import ../main { basis, header, with_tool }
 
 test "the table lists the roles from the highest median down" with scenarios {
@@ -75,5 +75,55 @@ test "a wide ad or a median that the ads fix keeps its figure, and an even gap g
       {basis(54)}
 
       """
+  })
+}
+
+test "an undetermined median is ordered among the others by its limits" with scenarios {
+  input = """
+    role,employer,min,max,per
+    Any,,90k,,year
+    Any,,,95k,year
+    Temp,,1,,year
+    Welder,,200,200,day
+    Split,,40k,40k,year
+    Split,,56k,56k,year
+    Driver,,1000,,weekly
+    Baker,,4000,4000,month
+    Pilot,,,48001,annual
+    """
+  stdout = """
+    Role    Ads        Median  The ads allow a median of
+    Pilot     1  undetermined  at most 48,001
+    Welder    1        48,000  exactly 48,000
+    Split     2  undetermined  40,000 to 56,000
+    Driver    1  undetermined  at least 48,000
+    Baker     1        48,000  exactly 48,000
+    Temp      1  undetermined  at least 1
+    Any       2  undetermined  any pay
+
+    {basis(9, schedule: "40 hours a week for 48 weeks")}
+
+    """
+  with_tool(() => {
+    expect run_command("--table --weeks 48", input: input) == CommandResult { stdout }
+  })
+}
+
+// README.md warns of this, with these figures.
+test "one exact ad can pull many wide ones to itself" with scenarios {
+  input = header
+    + "Wide,,60k,150k,year\n".repeat(10)
+    + "Pulled,,60k,150k,year\n".repeat(10)
+    + "Pulled,,65k,65k,year\n"
+  stdout = """
+    Role    Ads        Median  The ads allow a median of
+    Wide     10  about 94,900  60,000 to 150,000
+    Pulled   11  about 69,500  60,000 to 150,000
+
+    {basis(21)}
+
+    """
+  with_tool(() => {
+    expect run_command("--table", input: input) == CommandResult { stdout }
   })
 }

@@ -103,6 +103,36 @@ test "the dot on an i doesn't tell two ads apart, and another accent does" with 
   })
 }
 
+// README.md warns of these.
+test "punctuation tells names apart, and a stand-in for an employer is a name" with scenarios {
+  input = """
+    role,employer,location,min,max,per
+    Cook,Wendy's,Austin,30k,30k,year
+    Cook,Wendy’s,Austin,30k,30k,year
+    Cook,Wendy's,Dallas,30k,30k,year
+    Cook,Wendy's,austin,2500,2500,month
+    Clerk,Confidential,,40k,40k,year
+    Clerk,Confidential,,40k,40k,year
+    Clerk,,,40k,40k,year
+    Clerk,,,40k,40k,year
+    UX/UI,Alder,,90k,90k,year
+    UX / UI,Alder,,90k,90k,year
+    """
+  stdout = """
+    Role     Ads  Median  The ads allow a median of
+    UX/UI      1  90,000  exactly 90,000
+    UX / UI    1  90,000  exactly 90,000
+    Clerk      3  40,000  exactly 40,000
+    Cook       3  30,000  exactly 30,000
+
+    {basis(8, repostings: 2)}
+
+    """
+  with_tool(() => {
+    expect run_command("--table", input: input) == CommandResult { stdout }
+  })
+}
+
 test "an employer that's only a zero-width space is blank" with scenarios {
   with_tool(() => {
     input = "{header}Cook,\u{200b},5,5,year\nCook,\u{200b},5,5,year\n"
